@@ -1,0 +1,121 @@
+// A product, its option rules, and the combinations that those leave on sale. Options and their
+// values are referred to by position, since a product can have millions of combinations.
+
+pub data Option { name: Text, values: List<Text> }
+
+// The position of the chosen value, for each of a product's options in turn.
+pub type Combination = List<Size>
+
+// A combination meets this if its choice for the option is one of the values.
+pub data Condition { option: Size, values: Set<Size> }
+
+// A combination that meets all of the conditions isn't sold.
+pub data Exclusion { conditions: List<Condition> }
+
+// A way to photograph a product. `shows` has the options that can be seen in it.
+pub data View { name: Text, shows: List<Size>, is_required: Bool }
+
+pub data Product {
+  id: Text,
+  revision: Text,
+  options: List<Option>,
+  exclusions: List<Exclusion>,
+  views: List<View>,
+}
+  where every view in views {
+    every option in view.shows { option < options.size }
+  }
+
+// Each choice so far is one of its option's values.
+spec fn is_offered(product: Product, choices: [Size]) -> Bool {
+  choices.size <= product.options.size
+    and every option, value in choices { value < product.options[option].values.size }
+}
+
+// The choices so far break a rule, whatever is chosen for the remaining options.
+spec fn breaks_a_rule(product: Product, choices: [Size]) -> Bool {
+  any exclusion in product.exclusions {
+    every condition in exclusion.conditions {
+      condition.option < choices.size and condition.values.has(choices[condition.option])
+    }
+  }
+}
+
+pub spec fn is_sold(product: Product, combination: [Size]) -> Bool {
+  combination.size == product.options.size
+    and is_offered(product, combination)
+    and not breaks_a_rule(product, combination)
+}
+
+fn Product.excludes(self, choices: [Size]) -> Bool {
+  claim result == breaks_a_rule(self, choices)
+
+  @exclusions.any(exclusion => exclusion.conditions.all(condition => {
+    condition.option < choices.size and condition.values.has(choices[condition.option])
+  }))
+}
+
+// Continues each start with each value of the next option, leaving out what a rule excludes.
+fn Product.choose(self, option: Size, starts: [Combination]) -> List<Combination> {
+  proved require option < @options.size
+  proved require every start in starts { start.size == option and is_offered(self, start) }
+  claim every choices in result {
+    choices.size == option + 1 and is_offered(self, choices) and not breaks_a_rule(self, choices)
+  }
+
+  claim every start in starts {
+    every value in 0..@options[option].values.size {
+      breaks_a_rule(self, start + [value]) or result.has(start + [value])
+    }
+  }
+
+  claim every combination: Combination {
+    if is_sold(self, combination) and starts.has(combination[..option]) {
+      result.has(combination[..option + 1])
+    }
+  } by {
+    sold_has_valid_start(self, combination, option)
+  }
+
+  var continued = List<Combination>()
+  for start in starts {
+    for value in 0..@options[option].values.size {
+      choices = start + [value]
+      if not @excludes(choices) { continued.push(choices) }
+    }
+  }
+
+  continued
+}
+
+// Whatever is sold can be reached one choice at a time, without breaking a rule on the way.
+proof fn sold_has_valid_start(product: Product, combination: [Size], option: Size) {
+  require is_sold(product, combination), option < combination.size
+  claim combination[..option + 1] == combination[..option] + [combination[option]]
+  claim not breaks_a_rule(product, combination[..option + 1])
+}
+
+// Returns them in the catalog's order. Rules are applied after each option, so the combinations
+// that begin with an excluded choice are never built.
+pub fn Product.sold_combinations(self) -> List<Combination> {
+  claim every combination in result { is_sold(self, combination) }
+  claim every combination: Combination {
+    if is_sold(self, combination) { result.has(combination) }
+  }
+
+  if @excludes([]) { return [] }
+  var starts: List<Combination> = [[]]
+  for option in 0..@options.size {
+    invariant every start in starts {
+      start.size == option and is_offered(self, start) and not breaks_a_rule(self, start)
+    }
+
+    invariant every combination: Combination {
+      if is_sold(self, combination) { starts.has(combination[..option]) }
+    }
+
+    starts = @choose(option, starts)
+  }
+
+  starts
+}
