@@ -1,4 +1,5 @@
 // Sample data that several modules' tests share.
+import ./images { Image, Tags }
 import ./product { Condition, Exclusion, Option, Product, View }
 
 // Excludes the combinations that have all of these (option, value) pairs.
@@ -25,4 +26,10 @@ pub fn sofa() -> Product {
       View { name: "room", shows: [0, 1], is_required: false },
     ],
   }
+}
+
+// A picture of the sofa's current revision.
+pub fn picture(id: Str, view: Str, options: [(Text, Text)]) -> Image {
+  tags = Tags { product: "sofa", revision: "B", view, options: Map.of_pairs(options) }
+  Image { id, url: "https://media.example/{id}.jpg", tags }
 }

@@ -1,0 +1,77 @@
+// A tagged image, and what its tags say that it shows.
+import ./looks { Look }
+import ./product { Product }
+
+// People tag the images, so any tag may be missing. `options` has a value by its option's name.
+pub data Tags { product: Text?, revision: Text?, view: Text?, options: Map<Text, Text> = Map() }
+
+pub data Image { id: Text, url: Text, tags: Tags }
+
+// Why an image is in no gallery.
+pub type Flaw =
+  | missing_tag(Text)
+  | unknown_product(Text)
+  | other_revision(tagged: Text, current: Text)
+  | unknown_view(Text)
+  | unknown_option(Text)
+  | unoffered_value(option: Text, value: Text)
+  | unsold_combination
+
+// False means that the tags can't settle it, so the image may only need to be tagged again.
+pub table is_misleading(flaw: Flaw) -> Bool {
+  :missing_tag(_)        => false
+  :unknown_view(_)       => false
+  :unknown_option(_)     => false
+  :unknown_product(_)    => true
+  :other_revision(_, _)  => true
+  :unoffered_value(_, _) => true
+  :unsold_combination    => true
+}
+
+pub spec fn is_picture_of(image: Image, product: Product, look: Look) -> Bool {
+  view = product.views.get(look.view) else return false
+  image.tags.product == product.id
+    and image.tags.revision == product.revision
+    and image.tags.view == view.name
+    and look.values.size == view.shows.size
+    and every at, value in look.values { is_tagged_with(image, product, view.shows[at], value) }
+}
+
+pub spec fn is_tagged_with(image: Image, product: Product, option: Int, value: Int) -> Bool {
+  offered = product.options.get(option) else return false
+  name = offered.values.get(value) else return false
+  image.tags.options.get(offered.name) == name
+}
+
+fn Image.value_of(self, product: Product, option: Size) -> Size {
+  claim if succeeds { is_tagged_with(self, product, option, result) }
+
+  offered = product.options[option]
+  tagged = @tags.options.get(offered.name) else fail Flaw.missing_tag(offered.name)
+  offered.values.find(tagged) else fail Flaw.unoffered_value(offered.name, tagged)
+}
+
+// Fails with the first Flaw that it finds. The values of options that the view hides don't matter,
+// even if they're no longer offered. Whether the look is sold is for the gallery to say.
+pub fn Image.look(self, product: Product) -> Look {
+  claim if succeeds { is_picture_of(self, product, result) }
+
+  product_id = @tags.product else fail Flaw.missing_tag("product")
+  if product_id != product.id { fail Flaw.unknown_product(product_id) }
+
+  revision = @tags.revision else fail Flaw.missing_tag("revision")
+  if revision != product.revision { fail Flaw.other_revision(revision, product.revision) }
+
+  view_name = @tags.view else fail Flaw.missing_tag("view")
+  view =
+    product.views.find_where(each => each.name == view_name) else fail Flaw.unknown_view(view_name)
+  values = product.views[view].shows.map(option => @value_of(product, option))
+
+  // An option that the catalog has dropped, such as piping, is in no view's list. It may still be
+  // in the picture.
+  for name, _ in @tags.options {
+    if not product.options.any(option => option.name == name) { fail Flaw.unknown_option(name) }
+  }
+
+  Look { view, values }
+}
