@@ -33,3 +33,9 @@ pub fn picture(id: Str, view: Str, options: [(Text, Text)]) -> Image {
   tags = Tags { product: "sofa", revision: "B", view, options: Map.of_pairs(options) }
   Image { id, url: "https://media.example/{id}.jpg", tags }
 }
+
+pub fn close_up(id: Str, fabric: Str) -> Image { picture(id, "close-up", [("fabric", fabric)]) }
+
+pub fn front(id: Str, fabric: Str, legs: Str) -> Image {
+  picture(id, "front", [("fabric", fabric), ("legs", legs)])
+}
