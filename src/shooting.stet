@@ -1,0 +1,75 @@
+// The pictures to take. Each gap has exactly one look, and only a picture of that look fills it. So
+// one shot for each look with gaps is the shortest list there is, and no search is needed.
+import ./gallery { Gallery }
+import ./looks { Look, has_look }
+import ./product { Combination, is_sold }
+
+// `gallery` is a position in the list of galleries, and `sample` is the combination to photograph.
+pub data Shot { gallery: Size, look: Look, sample: Combination, gaps_filled: Int }
+
+// The shot is of something that's sold, in a required view, and its gallery has no such picture.
+spec fn is_needed(galleries: [Gallery], shot: Shot) -> Bool {
+  gallery = galleries.get(shot.gallery) else return false
+  group = gallery.looks.groups.get(shot.look) else return false
+  is_sold(gallery.product, shot.sample)
+    and has_look(gallery.product, shot.sample, shot.look)
+    and gallery.product.views[shot.look.view].is_required
+    and not gallery.pictures.has(shot.look)
+    and shot.gaps_filled == group.count
+}
+
+spec fn is_proposed(shots: [Shot], gallery: Int, look: Look) -> Bool {
+  any shot in shots { shot.gallery == gallery and shot.look == look }
+}
+
+spec fn has_no_repeats(shots: [Shot]) -> Bool {
+  every shot in shots {
+    shots.count(other => other.gallery == shot.gallery and other.look == shot.look) == 1
+  }
+}
+
+fn shots_for(galleries: [Gallery], at: Size) -> List<Shot> {
+  proved require at < galleries.size
+  claim every shot in result { shot.gallery == at and is_needed(galleries, shot) }
+  claim has_no_repeats(result)
+  claim every look, _ in galleries[at].looks.groups {
+    if galleries[at].has_gaps_in(look) { is_proposed(result, at, look) }
+  }
+
+  var shots = List<Shot>()
+  for look, group in galleries[at].looks.groups {
+    if galleries[at].has_gaps_in(look) {
+      shots.push(Shot { gallery: at, look, sample: group.sample, gaps_filled: group.count })
+    }
+  }
+
+  shots
+}
+
+// Shots that fill as many gaps as each other stay in the catalog's order.
+pub fn shooting_list(galleries: [Gallery]) -> List<Shot> {
+  claim every shot in result { is_needed(galleries, shot) }
+  claim has_no_repeats(result)
+  claim every at in 1..result.size { result[at - 1].gaps_filled >= result[at].gaps_filled }
+
+  // Every required view of everything that's sold has an existing picture or a proposed one.
+  claim every at, gallery in galleries {
+    every combination: Combination {
+      every view in 0..gallery.product.views.size {
+        if is_sold(gallery.product, combination) and gallery.product.views[view].is_required {
+          any look, _ in gallery.looks.groups {
+            look.view == view
+              and has_look(gallery.product, combination, look)
+              and (gallery.pictures.has(look) or is_proposed(result, at, look))
+          }
+        }
+      }
+    }
+  }
+
+  var shots = List<Shot>()
+  for at in 0..galleries.size { shots.append(shots_for(galleries, at)) }
+
+  shots.sort_by(shot => -shot.gaps_filled)
+  shots
+}
