@@ -21,7 +21,7 @@ pub type Rule = Map<Text, Selection>
 
 pub data Invalid { reason: Text }
 
-fn check_unique(kind: Str, names: [Text]) {
+pub fn check_unique(kind: Str, names: [Text]) {
   var seen = Set<Text>()
   for name in names {
     if not seen.add(name) {

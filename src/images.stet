@@ -1,11 +1,17 @@
 // A tagged image, and what its tags say that it shows.
+import json { Json }
 import ./looks { Look }
 import ./product { Product }
 
 // People tag the images, so any tag may be missing. `options` has a value by its option's name.
-pub data Tags { product: Text?, revision: Text?, view: Text?, options: Map<Text, Text> = Map() }
+pub data Tags {
+  product: Text? = none,
+  revision: Text? = none,
+  view: Text? = none,
+  options: Map<Text, Text> = Map(),
+}
 
-pub data Image { id: Text, url: Text, tags: Tags }
+pub data Image is Json { id: Text, url: Text, tags: Tags = Tags {} }
 
 // Why an image is in no gallery.
 pub type Flaw =

@@ -1,0 +1,75 @@
+// Calls the catalog and the media library. Both list their items a page at a time.
+import json { Json }
+import settings
+import web
+import ./catalog
+import ./images { Image }
+import ./product { Product }
+
+// A service couldn't be read in full, or what it sent makes no sense.
+pub data Unreadable { reason: Text }
+
+// The name of a setting that's needed, and isn't set.
+pub data Unset { name: Text }
+
+fn client_for(url: Url, auth: web.Auth?) -> web.Client {
+  retry = web.Retry { statuses: [429, 500, 502, 503, 504], first_delay: 500ms }
+  web.Client { site: web.site(url), auth, timeout: 30s, retry }
+}
+
+pub fn catalog_client() -> web.Client {
+  url = settings.url("CATALOG_URL") else fail Unset { name: "CATALOG_URL" }
+  if not settings.has("CATALOG_TOKEN") { return client_for(url, none) }
+  client_for(url, web.bearer_from_env("CATALOG_TOKEN", url))
+}
+
+pub fn media_client() -> web.Client {
+  url = settings.url("MEDIA_URL") else fail Unset { name: "MEDIA_URL" }
+  if not settings.has("MEDIA_TOKEN") { return client_for(url, none) }
+  client_for(url, web.bearer_from_env("MEDIA_TOKEN", url))
+}
+
+data Page<T> { items: List<T>, next: Text? }
+Page<T: Json> is Json
+
+fn fetch_page<T: Json + Owned>(api: web.Client, path: Url) -> Page<T> {
+  response = api.request(path, web.Request { decompress: true }) catch e {
+    fail Unreadable { reason: e.operator_message() }
+  }
+
+  // A strict reader refuses a repeated name, such as two fabrics in one image's tags.
+  json.decode_strict<Page<T>>(response.body, ignores_unknown_names: true) catch e {
+    fail Unreadable { reason: "{e}" }
+  }
+}
+
+fn fetch_all<T: Json + Owned>(api: web.Client, collection: Str) -> List<T> {
+  var page = fetch_page<T>(api, "/{collection}")
+  var items = List<T>(), cursors = Set<Text>()
+  loop {
+    items.append(take page.items)
+    cursor = take page.next else return items
+    if cursor.is_empty() { return items }
+    if not cursors.add(cursor) { fail Unreadable { reason: "its pages go round in a circle" } }
+    page = fetch_page<T>(api, "/{collection}?cursor={cursor}")
+  }
+}
+
+// Two items with one id may disagree, or mean that the list shifted between pages.
+fn check_ids(ids: [Text]) {
+  catalog.check_unique("id", ids) catch e { fail Unreadable { reason: e.reason } }
+}
+
+pub fn fetch_products(api: web.Client) -> List<Product> {
+  entries = fetch_all<catalog.Entry>(api, "products")
+  check_ids(entries.map(entry => entry.id))
+  entries.map(entry => entry.to_product() catch e {
+    fail Unreadable { reason: "product {json.quote(entry.id)}: {e.reason}" }
+  })
+}
+
+pub fn fetch_images(api: web.Client) -> List<Image> {
+  library = fetch_all<Image>(api, "images")
+  check_ids(library.map(image => image.id))
+  library
+}

@@ -1,0 +1,55 @@
+fn api() -> web.Client { client_for("https://shop.example/v1", none) }
+
+fn images_from(pages: [Str]) -> List<Image> {
+  var http = web.FakeHttp { replies: pages.map(page => web.reply(200, page)) }
+  with Http = edit http { fetch_images(api()) }
+}
+
+test "every page is read, even after an empty one" {
+  library = images_from([
+    `{"items": [{"id": "a", "url": "a.jpg", "width": 800, "tags": {"view": "front"}}], "next": "2"}`,
+    `{"items": [], "next": "3"}`,
+    `{"items": [{"id": "b", "url": "b.jpg"}]}`,
+  ])
+  expect library.map(image => image.id) == ["a", "b"]
+  expect library[0].tags.view == "front" and library[1].tags.view is none
+}
+
+test "a null or empty cursor ends the list" {
+  expect images_from([each(`{"items": [], "next": null}`, `{"items": [], "next": ""}`)]).is_empty()
+}
+
+test "pages that never end are refused" {
+  (to_a, to_b) = (`{"items": [], "next": "a"}`, `{"items": [], "next": "b"}`)
+  expect images_from([to_a, to_b, to_a]) fails Unreadable {
+    reason: "its pages go round in a circle",
+  }
+}
+
+test "an id that comes twice is refused" {
+  expect images_from([
+    `{"items": [{"id": "a", "url": "a.jpg"}], "next": "2"}`,
+    `{"items": [{"id": "a", "url": "b.jpg"}]}`,
+  ]) fails Unreadable { reason: `the id "a" is listed twice` }
+}
+
+test "a damaged page isn't taken for an empty one" {
+  page = each("", "<html>", `{}`, `{"items": null}`, `{"items": [{"id": "a", "url": "a.jpg"}`)
+  expect images_from([page]) fails Unreadable { .. }
+}
+
+test "an image with two values for one option is refused" {
+  page = `{"items": [{"id": "a", "url": "a", "tags": {"options": {"legs": "oak", "legs": "ash"}}}]}`
+  expect images_from([page]) fails Unreadable { .. }
+}
+
+test "a mistake in the catalog names its product" {
+  page = `{"items": [{"id": "stool", "revision": "A", "options": [], "views": [], "rules": [`
+    + `{"never": {"legs": ["oak"]}}]}]}`
+  var http = web.FakeHttp { replies: [web.reply(200, page)] }
+  with Http = edit http {
+    expect fetch_products(api()) fails Unreadable {
+      reason: `product "stool": rule 1: there's no option "legs"`,
+    }
+  }
+}
