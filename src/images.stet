@@ -34,6 +34,18 @@ pub table is_misleading(flaw: Flaw) -> Bool {
   :unsold_combination    => true
 }
 
+pub fn Flaw.explanation(self) -> Text {
+  match self {
+    :missing_tag(name) => "has no {name} tag"
+    :unknown_product(id) => "shows {id}, which isn't in the catalog"
+    :other_revision(tagged, current) => "shows revision {tagged}, but {current} is on sale"
+    :unknown_view(name) => "is tagged with the view {name}, which its product doesn't have"
+    :unknown_option(name) => "is tagged with the option {name}, which its product doesn't have"
+    :unoffered_value(option, value) => "shows {option}={value}, which isn't offered"
+    :unsold_combination => "shows a combination that isn't sold"
+  }
+}
+
 pub spec fn is_picture_of(image: Image, product: Product, look: Look) -> Bool {
   view = product.views.get(look.view) else return false
   image.tags.product == product.id

@@ -69,3 +69,9 @@ pub fn looks_of(product: Product) -> Looks {
 
   Looks { sold_count: sold.size, groups }
 }
+
+// The name and the value of each visible option.
+pub fn Look.choices(self, product: Product) -> List<(Text, Text)> {
+  shows = product.views[@view].shows
+  List.filled_by(shows.size, at => product.options[shows[at]].choice(@values[at]))
+}

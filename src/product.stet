@@ -3,6 +3,8 @@
 
 pub data Option { name: Text, values: List<Text> }
 
+pub fn Option.choice(self, value: Size) -> (Text, Text) { (@name, @values[value]) }
+
 // The position of the chosen value, for each of a product's options in turn.
 pub type Combination = List<Size>
 

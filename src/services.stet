@@ -1,4 +1,5 @@
 // Calls the catalog and the media library. Both list their items a page at a time.
+import error
 import json { Json }
 import settings
 import web
@@ -9,22 +10,19 @@ import ./product { Product }
 // A service couldn't be read in full, or what it sent makes no sense.
 pub data Unreadable { reason: Text }
 
-// The name of a setting that's needed, and isn't set.
-pub data Unset { name: Text }
-
 fn client_for(url: Url, auth: web.Auth?) -> web.Client {
   retry = web.Retry { statuses: [429, 500, 502, 503, 504], first_delay: 500ms }
   web.Client { site: web.site(url), auth, timeout: 30s, retry }
 }
 
 pub fn catalog_client() -> web.Client {
-  url = settings.url("CATALOG_URL") else fail Unset { name: "CATALOG_URL" }
+  url = settings.url("CATALOG_URL") else fail error.other("CATALOG_URL isn't set")
   if not settings.has("CATALOG_TOKEN") { return client_for(url, none) }
   client_for(url, web.bearer_from_env("CATALOG_TOKEN", url))
 }
 
 pub fn media_client() -> web.Client {
-  url = settings.url("MEDIA_URL") else fail Unset { name: "MEDIA_URL" }
+  url = settings.url("MEDIA_URL") else fail error.other("MEDIA_URL isn't set")
   if not settings.has("MEDIA_TOKEN") { return client_for(url, none) }
   client_for(url, web.bearer_from_env("MEDIA_TOKEN", url))
 }

@@ -2,10 +2,20 @@
 // one shot for each look with gaps is the shortest list there is, and no search is needed.
 import ./gallery { Gallery }
 import ./looks { Look, has_look }
-import ./product { Combination, is_sold }
+import ./product { Combination, Product, is_sold }
 
 // `gallery` is a position in the list of galleries, and `sample` is the combination to photograph.
 pub data Shot { gallery: Size, look: Look, sample: Combination, gaps_filled: Int }
+
+// The name and the value of each option that the sample has, but the picture won't show.
+pub fn Shot.hidden_choices(self, product: Product) -> List<(Text, Text)> {
+  var hidden = List<(Text, Text)>()
+  for at, option in product.options {
+    if not product.views[@look.view].shows.has(at) { hidden.push(option.choice(@sample[at])) }
+  }
+
+  hidden
+}
 
 // The shot is of something that's sold, in a required view, and its gallery has no such picture.
 spec fn is_needed(galleries: [Gallery], shot: Shot) -> Bool {

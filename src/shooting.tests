@@ -1,5 +1,4 @@
 import ./gallery { assign }
-import ./product { Product }
 import ./samples { close_up, front, sofa }
 
 fn summary(shot: Shot) -> (Size, List<Size>, Int) {

@@ -1,0 +1,131 @@
+// These tests run the real main against fakes of the two services.
+import json
+import server/scenarios {
+  CommandResult, FakeResponse, PeerRequest, Peers, peer_address, run_command, set_peer,
+}
+
+with scenarios
+
+// ## The fake services
+
+// Each list has its items' JSON.
+shared type Services { products: List<Text>, images: List<Text> }
+
+const page_size = 4
+
+// This has characters that the program has to escape.
+const cursor_prefix = "a+b/c&from="
+
+fn page_of(items: [Text], request: PeerRequest) -> FakeResponse {
+  cursor = request.query.get("cursor") else "0"
+  start = cursor.trim_prefix(cursor_prefix).to_int() else return FakeResponse { status: 400 }
+  end = min(start + page_size, items.size)
+  next = if end < items.size { json.quote("{cursor_prefix}{end}") } else { "null" }
+  FakeResponse { body: "\{\"items\": [{items[start..end].join(",")}], \"next\": {next}\}" }
+}
+
+Services is Peers {
+  fn respond(edit self, request: PeerRequest) -> FakeResponse {
+    // Each service gets its own token, and never the other's.
+    expect request.header("authorization") == "Bearer {request.peer}-token"
+    match request.route {
+      ["GET", "products"] if request.peer == "catalog" => page_of(@products, request)
+      ["GET", "images"] if request.peer == "media" => page_of(@images, request)
+      else => FakeResponse { status: 404 }
+    }
+  }
+}
+
+fn Services.stock(edit self, take products: List<Text>, take images: List<Text>) {
+  @products = products
+  @images = images
+}
+
+const demo_products: [u8] = embed "../demo/products"
+const demo_images: [u8] = embed "../demo/images"
+
+fn items_of(page: [u8]) -> List<Text> {
+  {
+    json.parse(page).at("items").items().map(item => item.json())
+  } catch e {
+    panic("{e}")
+  }
+}
+
+with Peers = Services { products: items_of(demo_products), images: items_of(demo_images) }
+
+fn with_services(scene: fn()) {
+  variables: [Str] = [
+    "CATALOG_URL={peer_address("catalog")}",
+    "CATALOG_TOKEN=catalog-token",
+    "MEDIA_URL={peer_address("media")}",
+    "MEDIA_TOKEN=media-token",
+  ]
+  scenarios.run(main, autostart: false, settings: variables, scene)
+}
+
+// ## Tests
+
+const demo_report: Str = embed "../demo/report.txt"
+
+test "the demo's report" {
+  with_services(() => {
+    expect run_command("") == CommandResult { stdout: demo_report }
+  })
+}
+
+test "an empty catalog and library need no pictures" {
+  Peers.stock([], [])
+  with_services(() => {
+    expect run_command("") == CommandResult { stdout: "Shooting list: nothing to shoot\n" }
+  })
+}
+
+test "a tag can't add lines to the report or control the terminal" {
+  Peers.stock([], [`{"id": "a", "url": "a.jpg", "tags": {"product": "x\n\u001b[2J"}}`])
+  with_services(() => {
+    expect run_command("").stdout.lines()[1] == "  a shows x��[2J, which isn't in the catalog"
+  })
+}
+
+test "a service that refuses or stays down is named, and there's no report" {
+  (peer, name) = each(("catalog", "catalog"), ("media", "media library"))
+  status = each(401, 404, 503)
+  with_services(() => {
+    set_peer(peer, :status(status))
+    outcome = run_command("")
+    expect outcome.exit_code == 1 and outcome.stdout == ""
+    expect outcome.stderr.contains("can't read the {name}") and outcome.stderr.contains("{status}")
+  })
+}
+
+test "a catalog without its rules isn't taken to sell everything" {
+  Peers.stock([`{"id": "stool", "revision": "A", "options": [], "views": []}`], [])
+  with_services(() => {
+    outcome = run_command("")
+    expect outcome.exit_code == 1 and outcome.stdout == "" and outcome.stderr.contains("rules")
+  })
+}
+
+test "whatever fails, there's never a report on part of the data" {
+  with_services(() => {
+    set_peer("media", :flaky(each(0, 50, 90)))
+    outcome = simulate(() => run_command(""))
+    match outcome.exit_code {
+      0 => { expect outcome.stdout == demo_report }
+      // The simulation also fails standard output, which may have taken some of the report by then.
+      3 => {
+        expect demo_report.starts_with(outcome.stdout) and outcome.stderr.contains("incomplete")
+      }
+      137 | 143 => { expect demo_report.starts_with(outcome.stdout) }  // Its SIGKILL or SIGTERM.
+      else => { expect outcome.exit_code == 1 and outcome.stdout == "" }
+    }
+  })
+}
+
+test "a missing address is named" {
+  scenarios.run(main, autostart: false, () => {
+    expect run_command("")
+      == CommandResult { exit_code: 2, stderr: "missing-photos: CATALOG_URL isn't set\n" }
+  })
+}

@@ -1,0 +1,66 @@
+// The report for people to read. It's passed on a line at a time, since it can be very long.
+import ./gallery { Assignment, Gallery, Rejection }
+import ./images { is_misleading }
+import ./looks { Look }
+import ./product { Product }
+import ./shooting { Shot }
+
+fn listed(choices: [(Text, Text)]) -> Text {
+  choices.map(((option, value)) => "{option}={value}").join(", ")
+}
+
+fn caption(product: Product, look: Look) -> Text {
+  view = product.views[look.view].name
+  if look.values.is_empty() { view } else { "{view} ({listed(look.choices(product))})" }
+}
+
+fn title(product: Product) -> Text { "{product.id} revision {product.revision}" }
+
+fn combinations(count: Int) -> Text { count.with_noun("combination", "combinations") }
+fn gaps(count: Int) -> Text { count.with_noun("gap", "gaps") }
+
+fn write_gallery<E>(gallery: Gallery, line: fn(Str) fails E) {
+  sold = combinations(gallery.looks.sold_count)
+  line("Gallery of {title(gallery.product)}: {sold} sold, {gaps(gallery.gap_count())}")
+  for look, group in gallery.looks.groups {
+    assigned = gallery.pictures.get(look) else continue
+    line("  {caption(gallery.product, look)}, for {combinations(group.count)}")
+    for image in assigned { line("    {image.id} {image.url}") }
+  }
+
+  line("")
+}
+
+fn write_rejections<E>(heading: Str, rejections: [Rejection], line: fn(Str) fails E) {
+  if rejections.is_empty() { return }
+
+  line("{heading}: {rejections.size.with_noun("image", "images")}")
+  for rejection in rejections {
+    line("  {rejection.image.id} {rejection.flaw.explanation()}")
+  }
+
+  line("")
+}
+
+fn write_shots<E>(galleries: [Gallery], shots: [Shot], line: fn(Str) fails E) {
+  if shots.is_empty() { return line("Shooting list: nothing to shoot") }
+
+  total = shots.sum(shot => shot.gaps_filled)
+  line("Shooting list: {shots.size.with_noun("picture", "pictures")} to fill {gaps(total)}")
+  for at, shot in shots {
+    subject = galleries[shot.gallery].product
+    line("  {at + 1}. {title(subject)}, {caption(subject, shot.look)}: {gaps(shot.gaps_filled)}")
+    hidden = shot.hidden_choices(subject)
+    if not hidden.is_empty() { line("       shoot it with {listed(hidden)}") }
+  }
+}
+
+pub fn write<E>(assignment: Assignment, shots: [Shot], line: fn(Str) fails E) {
+  for each in assignment.galleries { write_gallery(each, line) }
+
+  misleading = assignment.rejections.filter(each => is_misleading(each.flaw))
+  unclear = assignment.rejections.filter(each => not is_misleading(each.flaw))
+  write_rejections("Would mislead shoppers", misleading, line)
+  write_rejections("Left out until the tags are corrected", unclear, line)
+  write_shots(assignment.galleries, shots, line)
+}
