@@ -5,14 +5,17 @@ import io
 import printf
 import system
 import tasks
-import ./gallery { assign }
+import ./gallery { Assignment, assign }
+import ./json_report
 import ./services
-import ./shooting { shooting_list }
+import ./shooting { Shot, shooting_list }
 import ./text_report
 
 // Finds misleading and missing furniture photos. Set CATALOG_URL and MEDIA_URL to the services'
 // addresses, and CATALOG_TOKEN and MEDIA_TOKEN if they need bearer tokens.
-data Options is cli.Cli {}
+data Options is cli.Cli {
+  json: Bool,  // print the report as JSON
+}
 
 table Cause   | exit_code: u8 {
   service     | 1
@@ -22,7 +25,14 @@ table Cause   | exit_code: u8 {
 
 data Failure { cause: Cause, message: Text }
 
-fn run() {
+fn print_report(assignment: Assignment, shots: [Shot], options: Options) {
+  io.with_stdout(add => {
+    if options.json { return json_report.write(assignment, shots, add) }
+    text_report.write(assignment, shots, line => add("{printf.replace_control_chars(line)}\n"))
+  })
+}
+
+fn run(options: Options) {
   (catalog_api, media_api) = (services.catalog_client(), services.media_client()) catch e {
     fail Failure { cause: :setting, message: "{e}" }
   }
@@ -38,16 +48,14 @@ fn run() {
 
   assignment = assign(products, library)
   shots = shooting_list(assignment.galleries)
-  io.with_stdout(add => {
-    text_report.write(assignment, shots, line => add("{printf.replace_control_chars(line)}\n"))
-  }) catch e {
+  print_report(assignment, shots, options) catch e {
     fail Failure { cause: :lost_output, message: "the report is incomplete: {e}" }
   }
 }
 
 fn main() -> u8 {
-  _ = cli.read<Options>("missing-photos") catch e { return cli.report(e) }
-  run() catch failure {
+  options = cli.read<Options>("missing-photos") catch e { return cli.report(e) }
+  run(options) catch failure {
     return io.report(
       failure.cause.exit_code,
       "missing-photos: {system.unquoted_line(failure.message)}",

@@ -74,6 +74,37 @@ test "the demo's report" {
   })
 }
 
+test "the report as JSON" {
+  stool = `{"id": "stool", "revision": "2", "rules": [], "options": [`
+    + `{"name": "seat", "values": ["red", "tan"]}, {"name": "legs", "values": ["oak", "ash"]}], `
+    + `"views": [{"name": "top", "shows": ["seat"]}]}`
+  Peers.stock(
+    [stool],
+    [
+      `{"id": "a", "url": "a.jpg", "tags": {"product": "stool", "revision": "2", "view": "top", `
+        + `"options": {"seat": "red", "legs": "ash"}}}`,
+      `{"id": "b", "url": "b.jpg", "tags": {"product": "stool", "revision": "1"}}`,
+      `{"id": "c", "url": "c.jpg"}`,
+    ],
+  )
+
+  expected: List<Text> = [
+    `{"galleries":[`,
+    `{"product":"stool","revision":"2","combinations":4,"gaps":2,"pictures":[`
+      + `{"id":"a","url":"a.jpg","view":"top","shows":{"seat":"red"},"combinations":2}]}`,
+    `],"rejected":[`,
+    `{"id":"b","url":"b.jpg","misleading":true,"reason":"shows revision 1, but 2 is on sale"},`,
+    `{"id":"c","url":"c.jpg","misleading":false,"reason":"has no product tag"}`,
+    `],"shooting_list":[`,
+    `{"product":"stool","revision":"2","view":"top","shows":{"seat":"tan"},`
+      + `"shoot_with":{"legs":"oak"},"gaps":2}`,
+    `]}`,
+  ]
+  with_services(() => {
+    expect run_command("--json") == CommandResult { stdout: expected.join("\n") + "\n" }
+  })
+}
+
 test "an empty catalog and library need no pictures" {
   Peers.stock([], [])
   with_services(() => {
