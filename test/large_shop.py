@@ -1,0 +1,76 @@
+#!/usr/bin/env python3
+"""Runs the built program over real HTTP, on a shop with millions of combinations."""
+import json
+import os
+import subprocess
+import threading
+from http.server import BaseHTTPRequestHandler, ThreadingHTTPServer
+from urllib.parse import parse_qs, urlsplit
+
+PAGE_SIZE = 1000
+LEGS, LAYOUTS, FILLINGS = 10, 25, 4
+
+# The number of fabrics for each sofa. The first has a million combinations before its rules.
+FABRIC_COUNTS = [1000] + [20] * 100
+
+
+def option(name, count):
+    return {"name": name, "values": [f"{name}-{at}" for at in range(count)]}
+
+
+def sofa(name, fabrics):
+    # Every tenth fabric has a rule of its own, which takes away one leg finish.
+    rules = [{"never": {"fabric": [f"fabric-{at}"], "legs": ["legs-0"]}}
+             for at in range(0, fabrics, 10)]
+    options = [option("fabric", fabrics), option("legs", LEGS),
+               option("layout", LAYOUTS), option("filling", FILLINGS)]
+    views = [{"name": "front", "shows": ["fabric", "legs", "layout"]},
+             {"name": "close-up", "shows": ["fabric"]}]
+    return {"id": name, "revision": "B", "options": options, "rules": rules, "views": views}
+
+
+def front_views(name, fabrics):
+    """Yields every fabric and layout on the first leg finish, whether it's sold or not."""
+    for fabric in range(fabrics):
+        for layout in range(LAYOUTS):
+            options = {"fabric": f"fabric-{fabric}", "legs": "legs-0", "layout": f"layout-{layout}"}
+            tags = {"product": name, "revision": "B", "view": "front", "options": options}
+            yield {"id": f"{name}-{fabric}-{layout}", "url": "front.jpg", "tags": tags}
+
+
+collections = {"/products": [], "/images": []}
+for number, fabric_count in enumerate(FABRIC_COUNTS):
+    collections["/products"].append(sofa(f"sofa-{number}", fabric_count))
+    collections["/images"].extend(front_views(f"sofa-{number}", fabric_count))
+
+
+class Handler(BaseHTTPRequestHandler):
+    def do_GET(self):
+        url = urlsplit(self.path)
+        items = collections[url.path]
+        start = int(parse_qs(url.query).get("cursor", ["0"])[0])
+        end = start + PAGE_SIZE
+        page = {"items": items[start:end], "next": str(end) if end < len(items) else None}
+        self.send_response(200)
+        self.end_headers()
+        self.wfile.write(json.dumps(page).encode())
+
+    def log_message(self, *_):
+        pass
+
+
+server = ThreadingHTTPServer(("127.0.0.1", 0), Handler)
+threading.Thread(target=server.serve_forever, daemon=True).start()
+address = f"http://127.0.0.1:{server.server_port}"
+environment = {**os.environ, "CATALOG_URL": address, "MEDIA_URL": address}
+output = subprocess.check_output([os.environ["PROGRAM"], "--json"], env=environment, timeout=120)
+report = json.loads(output)
+
+all_fabrics = sum(FABRIC_COUNTS)
+unsold_fronts = all_fabrics // 10 * LAYOUTS
+sold_fronts = all_fabrics * LEGS * LAYOUTS - unsold_fronts
+missing_fronts = all_fabrics * (LEGS - 1) * LAYOUTS
+assert sum(gallery["combinations"] for gallery in report["galleries"]) == sold_fronts * FILLINGS
+assert len(report["rejected"]) == unsold_fronts
+assert [shot["view"] for shot in report["shooting_list"]] == (
+    ["close-up"] * all_fabrics + ["front"] * missing_fronts)
