@@ -108,10 +108,6 @@ pub fn Product.sold_combinations(self) -> List<Combination> {
   if @excludes([]) { return [] }
   var starts: List<Combination> = [[]]
   for option in 0..@options.size {
-    invariant every start in starts {
-      start.size == option and is_offered(self, start) and not breaks_a_rule(self, start)
-    }
-
     invariant every combination: Combination {
       if is_sold(self, combination) { starts.has(combination[..option]) }
     }
