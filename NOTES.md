@@ -12,3 +12,15 @@
 4. The studio is never asked for a picture that we already have, or for the same picture twice.
 5. The pictures that fill the most gaps come first.
 6. If either service can't be read in full, I get an error, and never a report on part of the data.
+
+## Other rules
+- Names and revisions are compared exactly, including case. Revisions have no order, so a newer one is rejected like an older one.
+- A missing tag never counts as a match. A hidden option needs no tag, and its value is ignored, even if it's no longer sold.
+- An image that's tagged with an option its product doesn't have is left out, since that option may be visible.
+- An image would mislead if it shows an unlisted product, another revision, or a visible value or combination that isn't sold. One with a missing tag, or an unknown view or option, is listed apart, to be tagged again. Only its first flaw is reported.
+- Every image that fits is in the gallery. They're in the catalog's order of views and combinations, and then in the library's order.
+- All products share one shooting list. Ties keep the catalog's order, and a shot's hidden options are those of the first sold combination that it stands for.
+- A product with nothing on sale is reported with no combinations, and needs no pictures.
+- The whole run fails if an id or a name is repeated, if a rule or a view names something that its product lacks, or if a rule has an empty or unknown part. Other unknown JSON fields are ignored.
+- A page may be up to 16 MiB. It's tried up to four times, for 30 s each, after a lost call or a 429, 500, 502, 503 or 504. Redirects aren't followed.
+- A token is only sent over https, or to this machine.
