@@ -1,73 +1,14 @@
 // Checks the report on small random shops against a plain model. The model works with names, tries
 // each image on each combination, and shares no logic with the program.
 import json { Json }
-import random { Rng }
 import ./catalog { Entry, ViewEntry }
 import ./gallery { assign }
 import ./images { Image, Tags }
 import ./json_report
-import ./product { Option }
+import ./random_shops { Shop, random_shop }
 import ./shooting { shooting_list }
 
 type Choices = Map<Text, Text>
-
-// ## Random shops
-
-fn some_of<T: Copy + Owned>(items: [T], edit rng: Rng, at_least: Size = 0) -> List<T> {
-  var chosen = copy items
-  rng.shuffle(edit chosen)
-  chosen.truncate(at_least + rng.below(items.size + 1 - at_least))
-  chosen
-}
-
-fn random_selection(options: [Option], edit rng: Rng) -> catalog.Selection {
-  Map.of(
-    some_of(options, edit rng, 1),
-    option => (option.name, some_of(option.values, edit rng, 1)),
-  )
-}
-
-fn random_entry(id: Str, edit rng: Rng) -> Entry {
-  options = ["fabric", "legs", "layout"].map(name => {
-    Option { name, values: some_of<Text>(["a", "b", "c"], edit rng, 2) }
-  })
-
-  rules = List.filled_by(rng.below(3), _ => {
-    parts: List<Text> = if rng.below(2) == 0 { ["never"] } else { ["if", "then"] }
-    Map.of(parts, part => (part, random_selection(options, edit rng)))
-  })
-
-  views = ["front", "side", "detail"].map(name => {
-    shows = some_of(options, edit rng).map(option => option.name)
-    ViewEntry { name, shows, required: rng.below(4) > 0 }
-  })
-
-  Entry { id, revision: "new", options, rules, views }
-}
-
-// Now and then a tag is missing or out of date.
-fn random_tag(usual: [Str], edit rng: Rng) -> Text? {
-  match rng.below(16) {
-    0 => none
-    1 => "old"
-    else => usual[rng.below(usual.size)]
-  }
-}
-
-fn random_image(id: Str, edit rng: Rng) -> Image {
-  var tags = Tags {
-    product: random_tag(["sofa", "chair"], edit rng),
-    revision: random_tag(["new"], edit rng),
-    view: random_tag(["front", "side", "detail"], edit rng),
-  }
-
-  for name in ["layout", "fabric", "legs"] {
-    if random_tag(["a", "b", "c"], edit rng) is some(value) { tags.options[name] = value }
-  }
-
-  if rng.below(16) == 0 { tags.options["piping"] = "a" }
-  Image { id, url: "{id}.jpg", tags }
-}
 
 // ## The model
 
@@ -76,13 +17,13 @@ fn fits(choices: Choices, selection: catalog.Selection) -> Bool {
 }
 
 fn sold(entry: Entry) -> List<Choices> {
-  var all = List<Choices>()
-  for fabric in entry.options[0].values {
-    for legs in entry.options[1].values {
-      for layout in entry.options[2].values {
-        all.push(Map.of_pairs([("fabric", fabric), ("legs", legs), ("layout", layout)]))
-      }
-    }
+  var all: List<Choices> = [Map()]
+  for option in entry.options {
+    all = all.flat_map(start => option.values.map(value => {
+      var choices = copy start
+      choices[option.name] = value
+      choices
+    }))
   }
 
   all.filter(choices => entry.rules.all(rule => {
@@ -177,11 +118,10 @@ fn check_shot(shot: Shot, entries: [Entry]) {
 }
 
 test "the report matches the model, and shooting its list leaves no gap" (seed: u64) {
-  var rng = random.new(seed)
-  entries = ["sofa", "chair"].map(id => random_entry(id, edit rng))
-  library = List.filled_by(rng.below(30), at => random_image("old-{at}", edit rng))
+  Shop { entries, library } = random_shop(seed)
   report = report_on(entries, library)
   shots = report.shooting_list
+  expect report.galleries.size == entries.size
 
   var used = List<Text>()
   for at, entry in entries {
