@@ -44,6 +44,45 @@ fn stands_for(tags: Tags, entry: Entry, view: ViewEntry, choices: Choices) -> Bo
     and tags.options.all((name, _) => choices.has(name))
 }
 
+// Whether an image would mislead, and why, by the first of its flaws in the order of NOTES.md.
+fn first_flaw(tags: Tags, entries: [Entry]) -> (Bool, Text)? {
+  id = tags.product else return (false, "has no product tag")
+  entry = entries.first_where(each => each.id == id)
+    else return (true, "shows {id}, which isn't in the catalog")
+
+  revision = tags.revision else return (false, "has no revision tag")
+  if revision != entry.revision {
+    return (true, "shows revision {revision}, but {entry.revision} is on sale")
+  }
+
+  view_name = tags.view else return (false, "has no view tag")
+  view = entry.views.first_where(each => each.name == view_name)
+    else return (false, "is tagged with the view {view_name}, which its product doesn't have")
+
+  for name in view.shows {
+    value = tags.options.get(name) else return (false, "has no {name} tag")
+    if not entry.options.any(option => option.name == name and option.values.has(value)) {
+      return (true, "shows {name}={value}, which isn't offered")
+    }
+  }
+
+  for name, _ in tags.options {
+    if entry.options.all(option => option.name != name) {
+      return (false, "is tagged with the option {name}, which its product doesn't have")
+    }
+  }
+
+  if sold(entry).any(choices => agree(view, tags.options, choices)) { return none }
+  (true, "shows a combination that isn't sold")
+}
+
+fn rejected(shop: Shop) -> List<Rejected> {
+  shop.library.filter_map(image => {
+    (misleading, reason) = try first_flaw(image.tags, shop.entries)
+    Rejected { id: image.id, url: image.url, misleading, reason }
+  })
+}
+
 // ## The report, as a storefront reads it
 
 data Report is Json {
@@ -54,7 +93,7 @@ data Report is Json {
 
 data Gallery { product: Text, combinations: Int, gaps: Int, pictures: List<Picture> }
 data Picture { id: Text, view: Text, shows: Choices, combinations: Int }
-data Rejected { id: Text }
+data Rejected { id: Text, url: Text, misleading: Bool, reason: Text }
 
 data Shot {
   product: Text,
@@ -138,4 +177,29 @@ test "the report matches the model, and shooting its list leaves no gap" (seed: 
     List.filled_by(shots.size, at => Image { id: "new-{at}", url: "", tags: shots[at].tags() })
   later = report_on(entries, library + taken)
   expect later.shooting_list.is_empty() and later.rejected == report.rejected
+}
+
+test "each rejected image has the model's verdict and reason" (seed: u64) {
+  shop = random_shop(seed)
+  expect report_on(shop.entries, shop.library).rejected == rejected(shop)
+}
+
+test "the random shops have every flaw, and plenty of usable images" {
+  shops = List.filled_by(50, seed => random_shop(u64(seed)))
+  found = shops.flat_map(rejected)
+  flaws: [Str] = [
+    "no product tag",
+    "isn't in the catalog",
+    "no revision tag",
+    "shows revision",
+    "no view tag",
+    "with the view",
+    "no legs tag",
+    "isn't offered",
+    "with the option",
+    "isn't sold",
+  ]
+  for flaw in flaws { expect found.any(each => each.reason.contains(flaw)) }
+
+  expect shops.sum(shop => shop.library.size) - found.size > 200
 }
