@@ -7,6 +7,7 @@ import ./images { Image, Tags }
 import ./json_report
 import ./random_shops { Shop, random_shop }
 import ./shooting { shooting_list }
+import ./text_report
 
 type Choices = Map<Text, Text>
 
@@ -91,8 +92,15 @@ data Report is Json {
   shooting_list: List<Shot>,
 }
 
-data Gallery { product: Text, combinations: Int, gaps: Int, pictures: List<Picture> }
-data Picture { id: Text, view: Text, shows: Choices, combinations: Int }
+data Gallery {
+  product: Text,
+  revision: Text,
+  combinations: Int,
+  gaps: Int,
+  pictures: List<Picture>,
+}
+
+data Picture { id: Text, url: Text, view: Text, shows: Choices, combinations: Int }
 data Rejected { id: Text, url: Text, misleading: Bool, reason: Text }
 
 data Shot {
@@ -116,6 +124,122 @@ fn Shot.tags(self) -> Tags {
   for name, value in @shoot_with { options[name] = value }
 
   Tags { product: @product, revision: @revision, view: @view, options }
+}
+
+// ## The whole report that the model expects
+
+// The sold combinations that one picture of the view would stand for, in the catalog's order.
+fn look_alikes(entry: Entry, view: ViewEntry) -> List<List<Choices>> {
+  var groups = List<List<Choices>>()
+  for choices in sold(entry) {
+    if groups.find_where(group => agree(view, group[0], choices)) is some(at) {
+      groups[at].push(choices)
+    } else {
+      groups.push([choices])
+    }
+  }
+
+  groups
+}
+
+fn expected_report(shop: Shop) -> Report {
+  var galleries = List<Gallery>(), shots = List<Shot>()
+  for entry in shop.entries {
+    (product, revision) = (entry.id, entry.revision)
+    var gallery = Gallery {
+      product,
+      revision,
+      combinations: sold(entry).size,
+      gaps: 0,
+      pictures: [],
+    }
+
+    for view in entry.views {
+      for group in look_alikes(entry, view) {
+        shows = Map.of(view.shows, name => (name, group[0][name]))
+        fitting = shop.library.filter(image => stands_for(image.tags, entry, view, group[0]))
+        gallery.pictures += fitting.map(image => {
+          Picture { id: image.id, url: image.url, view: view.name, shows, combinations: group.size }
+        })
+
+        if view.required and fitting.is_empty() {
+          shoot_with = Map.of_pairs(pairs(group[0]).filter(((name, _)) => not shows.has(name)))
+          shots.push(Shot {
+            product,
+            revision,
+            view: view.name,
+            shows,
+            shoot_with,
+            gaps: group.size,
+          })
+
+          gallery.gaps += group.size
+        }
+      }
+    }
+
+    galleries.push(gallery)
+  }
+
+  Report { galleries, rejected: rejected(shop), shooting_list: shots.sorted_by(shot => -shot.gaps) }
+}
+
+fn pairs(choices: Choices) -> List<(Text, Text)> { choices.map((name, value) => (name, value)) }
+
+fn counted(count: Int, noun: Str) -> Text {
+  "{count.with_commas()} {noun}{if count == 1 { "" } else { "s" }}"
+}
+
+fn listed(choices: Choices) -> Text { choices.map((name, value) => "{name}={value}").join(", ") }
+
+fn caption(view: Str, shows: Choices) -> Text {
+  if shows.is_empty() { view } else { "{view} ({listed(shows)})" }
+}
+
+fn Gallery.as_text(self) -> Text {
+  var text = "Gallery of {@product} revision {@revision}: "
+  text.add("{counted(@combinations, "combination")} sold, {counted(@gaps, "gap")}\n")
+  for alike in @pictures.chunks_by(picture => caption(picture.view, picture.shows)) {
+    first = alike[0]
+    text.add(
+      "  {caption(first.view, first.shows)}, for {counted(first.combinations, "combination")}\n"
+    )
+    for picture in alike { text.add("    {picture.id} {picture.url}\n") }
+  }
+
+  text + "\n"
+}
+
+fn rejected_as_text(heading: Str, images: [Rejected]) -> Text {
+  if images.is_empty() { return "" }
+  lines = images.map(each => "  {each.id} {each.reason}\n")
+  "{heading}: {counted(images.size, "image")}\n{lines.join("")}\n"
+}
+
+fn shots_as_text(shots: [Shot]) -> Text {
+  if shots.is_empty() { return "Shooting list: nothing to shoot\n" }
+
+  total = shots.sum(shot => shot.gaps)
+  var text = "Shooting list: {counted(shots.size, "picture")} to fill {counted(total, "gap")}\n"
+  for at, shot in shots {
+    text.add("  {at + 1}. {shot.product} revision {shot.revision}, ")
+    text.add("{caption(shot.view, shot.shows)}: {counted(shot.gaps, "gap")}\n")
+    if not shot.shoot_with.is_empty() {
+      text.add("       shoot it with {listed(shot.shoot_with)}\n")
+    }
+  }
+
+  text
+}
+
+fn expected_text(shop: Shop) -> Text {
+  report = expected_report(shop)
+  misleading = report.rejected.filter(each => each.misleading)
+  unclear = report.rejected.filter(each => not each.misleading)
+  report.galleries.map(gallery => gallery.as_text()).join("")
+    + rejected_as_text("Would mislead shoppers", misleading)
+    + rejected_as_text("Left out until the tags are corrected", unclear)
+    + shots_as_text(report.shooting_list)
 }
 
 // ## The comparison
@@ -179,9 +303,21 @@ test "the report matches the model, and shooting its list leaves no gap" (seed: 
   expect later.shooting_list.is_empty() and later.rejected == report.rejected
 }
 
-test "each rejected image has the model's verdict and reason" (seed: u64) {
+test "the JSON report is the model's in every field, and in the same order" (seed: u64) {
   shop = random_shop(seed)
-  expect report_on(shop.entries, shop.library).rejected == rejected(shop)
+  expect report_on(shop.entries, shop.library) == expected_report(shop)
+}
+
+test "the text report is the model's in every line" (seed: u64) {
+  shop = random_shop(seed)
+  assignment = assign(shop.entries.map(entry => entry.to_product()), shop.library)
+  var written = ""
+  text_report.write(
+    assignment,
+    shooting_list(assignment.galleries),
+    line => written.add("{line}\n"),
+  )
+  expect written == expected_text(shop)
 }
 
 test "the random shops have every flaw, and plenty of usable images" {
