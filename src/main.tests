@@ -3,22 +3,33 @@ import json
 import server/scenarios {
   CommandResult, FakeResponse, PeerRequest, Peers, peer_address, run_command, set_peer,
 }
+import ./catalog { Entry, ViewEntry }
+import ./images { Image, Tags }
+import ./model { expected_text }
+import ./product { Option }
+import ./random_shops { Shop, random_shop }
 
 with scenarios
 
 // ## The fake services
 
 // Each list has its items' JSON.
-shared type Services { products: List<Text>, images: List<Text> }
+shared type Services { products: List<Text>, images: List<Text>, mishaps: List<Mishap> = [] }
+
+// A response that a service gives once, in place of a page. Pages count from 0.
+data Mishap { peer: Text, page: Int, response: FakeResponse }
 
 const page_size = 4
 
 // This has characters that the program has to escape.
 const cursor_prefix = "a+b/c&from="
 
-fn page_of(items: [Text], request: PeerRequest) -> FakeResponse {
-  cursor = request.query.get("cursor") else "0"
-  start = cursor.trim_prefix(cursor_prefix).to_int() else return FakeResponse { status: 400 }
+fn start_of(request: PeerRequest) -> Int {
+  cursor = request.query.get("cursor") else return 0
+  cursor.strip_prefix(cursor_prefix)?.to_int() else panic("the cursor was changed to {cursor}")
+}
+
+fn page_of(items: [Text], start: Int) -> FakeResponse {
   end = min(start + page_size, items.size)
   next = if end < items.size { json.quote("{cursor_prefix}{end}") } else { "null" }
   FakeResponse { body: "\{\"items\": [{items[start..end].join(",")}], \"next\": {next}\}" }
@@ -28,9 +39,15 @@ Services is Peers {
   fn respond(edit self, request: PeerRequest) -> FakeResponse {
     // Each service gets its own token, and never the other's.
     expect request.header("authorization") == "Bearer {request.peer}-token"
+    start = start_of(request)
+    page = start / page_size
+    if @mishaps.find_where(each => each.peer == request.peer and each.page == page) is some(at) {
+      return @mishaps.remove(at).response
+    }
+
     match request.route {
-      ["GET", "products"] if request.peer == "catalog" => page_of(@products, request)
-      ["GET", "images"] if request.peer == "media" => page_of(@images, request)
+      ["GET", "products"] if request.peer == "catalog" => page_of(@products, start)
+      ["GET", "images"] if request.peer == "media" => page_of(@images, start)
       else => FakeResponse { status: 404 }
     }
   }
@@ -39,6 +56,42 @@ Services is Peers {
 fn Services.stock(edit self, take products: List<Text>, take images: List<Text>) {
   @products = products
   @images = images
+}
+
+fn Services.stock_shop(edit self, shop: Shop) {
+  @stock(
+    shop.entries.map(entry => json.encode(entry)),
+    shop.library.map(image => json.encode(image)),
+  )
+}
+
+fn Services.spoil(edit self, peer: Str, page: Int, response: FakeResponse, times: Int) {
+  for _ in 0..times { @mishaps.push(Mishap { peer, page, response }) }
+}
+
+// Each service has three pages of this, and the report would change if any item were left out.
+fn paged_shop() -> Shop {
+  ids = List.filled_by(2 * page_size + 1, at => "stool-{at}")
+  entries = ids.map(id => Entry {
+    id,
+    revision: "A",
+    options: [Option { name: "seat", values: ["red", "tan"] }],
+    rules: [],
+    views: [ViewEntry { name: "top", shows: ["seat"] }],
+  })
+
+  library = ids.map(id => {
+    tags = Tags {
+      product: id,
+      revision: "A",
+      view: "top",
+      options: Map.of_pairs([("seat", "red")]),
+    }
+
+    Image { id: "red-{id}", url: "{id}.jpg", tags }
+  })
+
+  Shop { entries, library }
 }
 
 const demo_products: [u8] = embed "../demo/products"
@@ -71,6 +124,21 @@ const demo_report: Str = embed "../demo/report.txt"
 test "the demo's report" {
   with_services(() => {
     expect run_command("") == CommandResult { stdout: demo_report }
+  })
+}
+
+test "a random shop gets the model's report" (seed: u64) {
+  shop = random_shop(seed)
+  Peers.stock_shop(shop)
+  with_services(() => {
+    expect run_command("") == CommandResult { stdout: expected_text(shop) }
+  })
+}
+
+test "every page of both services is read" {
+  Peers.stock_shop(paged_shop())
+  with_services(() => {
+    expect run_command("") == CommandResult { stdout: expected_text(paged_shop()) }
   })
 }
 
@@ -130,6 +198,37 @@ test "a service that refuses or stays down is named, and there's no report" {
   })
 }
 
+test "if any one page of either service can't be read, there's no report" {
+  (peer, name) = each(("catalog", "catalog"), ("media", "media library"))
+  response = each(
+    FakeResponse { status: 404 },
+    FakeResponse { status: 503 },
+    FakeResponse { status: 0 },  // The connection is dropped.
+    FakeResponse { status: 204 },
+    FakeResponse { body: `{"items": [` },
+    FakeResponse { body: `{"error": "try later"}` },
+    FakeResponse { body: `{"items": [], "next": 2}` },
+    FakeResponse { body: `{"items": [{"id": "half"}]}` },
+  )
+  Peers.stock_shop(paged_shop())
+  Peers.spoil(peer, each(0..3), response, times: 10)
+  with_services(() => {
+    outcome = run_command("")
+    expect outcome.exit_code == 1 and outcome.stdout == ""
+    expect outcome.stderr.contains("can't read the {name}")
+  })
+}
+
+test "a product that comes again on a later page is refused" {
+  var shop = paged_shop()
+  shop.entries.push(shop.entries[0])
+  Peers.stock_shop(shop)
+  with_services(() => {
+    stderr = "missing-photos: can't read the catalog: the id \"stool-0\" is listed twice\n"
+    expect run_command("") == CommandResult { exit_code: 1, stderr }
+  })
+}
+
 test "a catalog without its rules isn't taken to sell everything" {
   Peers.stock([`{"id": "stool", "revision": "A", "options": [], "views": []}`], [])
   with_services(() => {
@@ -138,19 +237,33 @@ test "a catalog without its rules isn't taken to sell everything" {
   })
 }
 
+fn expect_all_or_nothing(report: Str) {
+  outcome = simulate(() => run_command(""))
+  match outcome.exit_code {
+    0 => { expect outcome.stdout == report }
+    // The simulation also fails standard output, which may have taken some of the report by then.
+    3 => {
+      expect report.starts_with(outcome.stdout) and outcome.stderr.contains("incomplete")
+    }
+    137 | 143 => { expect report.starts_with(outcome.stdout) }  // Its SIGKILL or SIGTERM.
+    else => { expect outcome.exit_code == 1 and outcome.stdout == "" }
+  }
+}
+
 test "whatever fails, there's never a report on part of the data" {
   with_services(() => {
     set_peer("media", :flaky(each(0, 50, 90)))
-    outcome = simulate(() => run_command(""))
-    match outcome.exit_code {
-      0 => { expect outcome.stdout == demo_report }
-      // The simulation also fails standard output, which may have taken some of the report by then.
-      3 => {
-        expect demo_report.starts_with(outcome.stdout) and outcome.stderr.contains("incomplete")
-      }
-      137 | 143 => { expect demo_report.starts_with(outcome.stdout) }  // Its SIGKILL or SIGTERM.
-      else => { expect outcome.exit_code == 1 and outcome.stdout == "" }
-    }
+    expect_all_or_nothing(demo_report)
+  })
+}
+
+test "nor is there when the catalog has several pages, and is flaky too" {
+  (catalog_percent, media_percent) = each((0, 0), (50, 0), (90, 0), (50, 50))
+  Peers.stock_shop(paged_shop())
+  with_services(() => {
+    set_peer("catalog", :flaky(catalog_percent))
+    set_peer("media", :flaky(media_percent), optional: true)
+    expect_all_or_nothing(expected_text(paged_shop()))
   })
 }
 

@@ -232,7 +232,7 @@ fn shots_as_text(shots: [Shot]) -> Text {
   text
 }
 
-fn expected_text(shop: Shop) -> Text {
+pub fn expected_text(shop: Shop) -> Text {
   report = expected_report(shop)
   misleading = report.rejected.filter(each => each.misleading)
   unclear = report.rejected.filter(each => not each.misleading)
