@@ -14,7 +14,13 @@ with scenarios
 // ## The fake services
 
 // Each list has its items' JSON.
-shared type Services { products: List<Text>, images: List<Text>, mishaps: List<Mishap> = [] }
+shared type Services {
+  products: List<Text>,
+  images: List<Text>,
+  mishaps: List<Mishap> = [],
+  calls: List<PeerRequest> = [],
+  needs_tokens: Bool = true,
+}
 
 // A response that a service gives once, in place of a page. Pages count from 0.
 data Mishap { peer: Text, page: Int, response: FakeResponse }
@@ -37,8 +43,11 @@ fn page_of(items: [Text], start: Int) -> FakeResponse {
 
 Services is Peers {
   fn respond(edit self, request: PeerRequest) -> FakeResponse {
+    @calls.push(request)
+
     // Each service gets its own token, and never the other's.
-    expect request.header("authorization") == "Bearer {request.peer}-token"
+    token: Text? = if @needs_tokens { "Bearer {request.peer}-token" } else { none }
+    expect request.header("authorization") == token
     start = start_of(request)
     page = start / page_size
     if @mishaps.find_where(each => each.peer == request.peer and each.page == page) is some(at) {
@@ -68,6 +77,12 @@ fn Services.stock_shop(edit self, shop: Shop) {
 fn Services.spoil(edit self, peer: Str, page: Int, response: FakeResponse, times: Int) {
   for _ in 0..times { @mishaps.push(Mishap { peer, page, response }) }
 }
+
+fn Services.tries_of(self, peer: Str, page: Int) -> Int {
+  @calls.count(call => call.peer == peer and start_of(call) == page * page_size)
+}
+
+fn Services.drop_tokens(edit self) { @needs_tokens = false }
 
 // Each service has three pages of this, and the report would change if any item were left out.
 fn paged_shop() -> Shop {
@@ -271,5 +286,108 @@ test "a missing address is named" {
   scenarios.run(main, autostart: false, () => {
     expect run_command("")
       == CommandResult { exit_code: 2, stderr: "missing-photos: CATALOG_URL isn't set\n" }
+  })
+}
+
+test "a missing address for the media library is named" {
+  scenarios.run(main, autostart: false, () => {
+    expect run_command("CATALOG_URL={peer_address("catalog")}")
+      == CommandResult { exit_code: 2, stderr: "missing-photos: MEDIA_URL isn't set\n" }
+  })
+}
+
+test "an unknown option is refused before any call" {
+  with_services(() => {
+    outcome = run_command("--jsno")
+    expect outcome.exit_code == 2 and outcome.stdout == "" and Peers.calls.is_empty()
+  })
+}
+
+// ## Retries and redirects
+
+// The last two are a dropped connection, and a page that comes too late to be used.
+fn passing_failure() -> FakeResponse {
+  each(
+    FakeResponse { status: 429 },
+    FakeResponse { status: 500 },
+    FakeResponse { status: 502 },
+    FakeResponse { status: 503 },
+    FakeResponse { status: 504 },
+    FakeResponse { status: 0 },
+    FakeResponse { body: `{"items": []}`, delay_ms: 31_000 },
+  )
+}
+
+test "a page that fails up to three times is tried again, and the report is whole" {
+  (peer, page, times) = (each("catalog", "media"), each(0, 2), each(1, 3))
+  Peers.stock_shop(paged_shop())
+  Peers.spoil(peer, page, passing_failure(), times)
+  with_services(() => {
+    outcome = run_command("")
+    expect outcome.exit_code == 0 and outcome.stdout == expected_text(paged_shop())
+    expect Peers.tries_of(peer, page) == times + 1 and Peers.tries_of(peer, 1) == 1
+  })
+}
+
+test "a page is given up after four tries" {
+  peer = each("catalog", "media")
+  Peers.spoil(peer, 0, passing_failure(), times: 4)
+  with_services(() => {
+    outcome = run_command("")
+    expect outcome.exit_code == 1 and outcome.stdout == "" and Peers.tries_of(peer, 0) == 4
+  })
+}
+
+test "a refusal isn't tried again, and the token isn't printed with it" {
+  peer = each("catalog", "media")
+  Peers.spoil(peer, 0, FakeResponse { status: each(400, 401, 403, 404, 501) }, times: 1)
+  with_services(() => {
+    outcome = run_command("")
+    expect outcome.exit_code == 1 and outcome.stdout == "" and Peers.tries_of(peer, 0) == 1
+    expect not outcome.stderr.contains("{peer}-token")
+  })
+}
+
+test "a page may take nearly 30 s" {
+  with_services(() => {
+    set_peer(each("catalog", "media"), :slow(29s))
+    expect run_command("") == CommandResult { stdout: demo_report }
+  })
+}
+
+test "a redirect isn't followed, even to the same address" {
+  (peer, path) = each(("catalog", "/products"), ("media", "/images"))
+  status = each(301, 302, 303, 307, 308)
+  with_services(() => {
+    location = peer_address(each(peer, "elsewhere")) + path
+    moved = FakeResponse { status, headers: [("location", location)], body: `{"items": []}` }
+    Peers.spoil(peer, 0, moved, times: 1)
+
+    outcome = run_command("")
+    expect outcome.exit_code == 1 and outcome.stdout == "" and outcome.stderr.contains("{status}")
+    expect Peers.tries_of(peer, 0) == 1 and Peers.tries_of("elsewhere", 0) == 0
+  })
+}
+
+// ## Tokens
+
+test "a token is kept from a plain http address on another machine" {
+  service = each("CATALOG", "MEDIA")
+  address =
+    each("shop.example", "10.0.0.5:8080", "localhost.shop.example", "127.0.0.1.shop.example")
+  with_services(() => {
+    outcome = run_command("{service}_URL=http://{address}")
+    expect outcome.exit_code == 2 and outcome.stdout == "" and Peers.calls.is_empty()
+    expect outcome.stderr.contains(
+      "\"{service}_TOKEN\": a secret can only be sent to an https address"
+    )
+  })
+}
+
+test "a service that needs no token is sent none" {
+  Peers.drop_tokens()
+  scenarios.run(main, autostart: false, () => {
+    addresses = "CATALOG_URL={peer_address("catalog")} MEDIA_URL={peer_address("media")}"
+    expect run_command(addresses) == CommandResult { stdout: demo_report }
   })
 }

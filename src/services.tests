@@ -1,3 +1,5 @@
+import system { FakeEnv }
+
 fn api() -> web.Client { client_for("https://shop.example/v1", none) }
 
 fn images_from(pages: [Str]) -> List<Image> {
@@ -52,4 +54,28 @@ test "a mistake in the catalog names its product" {
       reason: `product "stool": rule 1: there's no option "legs"`,
     }
   }
+}
+
+test "a page may be 16 MiB, and no more" {
+  full = `{"items": []}`.pad_end(16 << 20)
+  expect images_from([full]).is_empty()
+  expect images_from([full + " "]) fails Unreadable { .. }
+}
+
+test "another machine is called over https, or over plain http if there's no token" {
+  (address, has_token) = each(("https://shop.example", true), ("http://shop.example", false))
+  var env = FakeEnv { vars: Map.of_pairs([("CATALOG_URL", address), ("MEDIA_URL", address)]) }
+  if has_token {
+    env.vars["CATALOG_TOKEN"] = "one"
+    env.vars["MEDIA_TOKEN"] = "two"
+  }
+
+  var http = web.FakeHttp { replies: List.filled(2, web.reply(200, `{"items": []}`)) }
+  with Env = edit env, Http = edit http {
+    expect fetch_products(catalog_client()).is_empty() and fetch_images(media_client()).is_empty()
+  }
+
+  expect http.sent.map(call => call.url) == ["{address}/products", "{address}/images"]
+  tokens = http.sent.flat_map(call => call.secrets.map(((_, value)) => value))
+  expect tokens.join(", ") == if has_token { "Bearer one, Bearer two" } else { "" }
 }
