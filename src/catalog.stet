@@ -1,6 +1,9 @@
 // A product as the catalog sends it, and the checks that turn that into a Product.
 import json { Json }
-import ./product { Condition, Exclusion, Option, Product, View }
+import ./product {
+  Combination, Condition, Exclusion, Option, Product, View, has_unique_names, has_unique_options,
+  is_excluded, is_sold, meets, meets_all,
+}
 
 // `rules` has no default, since a catalog that left them out would seem to sell everything.
 pub data Entry is Json {
@@ -21,7 +24,67 @@ pub type Rule = Map<Text, Selection>
 
 pub data Invalid { reason: Text }
 
+// ## What an entry means, as README.md says it
+
+// The combination has one value for each option.
+spec fn is_complete(options: [Option], combination: [Size]) -> Bool {
+  combination.size == options.size
+    and every at, value in combination { value < options[at].values.size }
+}
+
+// The combination's value for the option with this name is one of these.
+spec fn has_one_of(options: [Option], combination: [Size], name: Text, values: [Text]) -> Bool {
+  any at, option in options {
+    option.name == name
+      and at < combination.size
+      and option.values.get(combination[at]) is some(value)
+      and values.has(value)
+  }
+}
+
+spec fn fits(options: [Option], combination: [Size], selection: Selection) -> Bool {
+  every name, values in selection { has_one_of(options, combination, name, values) }
+}
+
+spec fn breaks(options: [Option], combination: [Size], rule: Rule) -> Bool {
+  if rule.get("never") is some(banned) { return fits(options, combination, banned) }
+  rule.get("if") is some(given)
+    and rule.get("then") is some(needed)
+    and fits(options, combination, given)
+    and not fits(options, combination, needed)
+}
+
+pub spec fn sells(entry: Entry, combination: [Size]) -> Bool {
+  is_complete(entry.options, combination)
+    and every rule in entry.rules { not breaks(entry.options, combination, rule) }
+}
+
+spec fn is_read_as(options: [Option], listed: ViewEntry, view: View) -> Bool {
+  view.name == listed.name
+    and view.is_required == listed.required
+    and view.shows.size == listed.shows.size
+    and every at, option in view.shows {
+      option < options.size and options[option].name == listed.shows[at]
+    }
+}
+
+// The product sells just what the entry does, and each of its views shows the same options.
+pub spec fn describes(entry: Entry, product: Product) -> Bool {
+  product.id == entry.id
+    and product.revision == entry.revision
+    and identical(product.options, entry.options)
+    and product.views.size == entry.views.size
+    and (every at, view in product.views { is_read_as(entry.options, entry.views[at], view) })
+    and every combination: Combination {
+      is_sold(product, combination) == sells(entry, combination)
+    }
+}
+
+// ## Reading an entry
+
 pub fn check_unique(kind: Str, names: [Text]) {
+  claim succeeds == names.all_distinct(name => name)
+
   var seen = Set<Text>()
   for name in names {
     if not seen.add(name) {
@@ -36,62 +99,166 @@ fn find_option(options: [Option], name: Str) -> Size {
 }
 
 fn find_value(option: Option, name: Str) -> Size {
+  claim if succeeds { option.values.get(result) == name }
+
   option.values.find_where(value => value == name)
     else fail Invalid { reason: "{option.name} has no value {json.quote(name)}" }
 }
 
-fn conditions_of(options: [Option], selection: Selection) -> List<Condition> {
-  if selection.is_empty() { fail Invalid { reason: "each part has to name an option" } }
+fn condition_of(options: [Option], name: Text, values: [Text]) -> Condition {
+  proved require has_unique_options(options)
+  claim if succeeds { result.option < options.size }
+  claim if succeeds {
+    every combination: Combination {
+      meets(combination, result) == has_one_of(options, combination, name, values)
+    }
+  }
 
-  selection.map((name, values) => {
-    option = find_option(options, name)
-    Condition { option, values: Set.of(values.map(value => find_value(options[option], value))) }
-  })
+  option = find_option(options, name)
+  positions = values.map(value => find_value(options[option], value))
+  prove positions.size == values.size
+    and every at, position in positions { options[option].values.get(position) == values[at] }
+  Condition { option, values: Set.of(positions) }
+}
+
+fn conditions_of(options: [Option], selection: Selection) -> List<Condition> {
+  proved require has_unique_options(options)
+  claim if succeeds {
+    every condition in result { condition.option < options.size }
+  }
+
+  claim if succeeds {
+    every combination: Combination {
+      meets_all(combination, result) == fits(options, combination, selection)
+    }
+  }
+
+  if selection.is_empty() { fail Invalid { reason: "each part has to name an option" } }
+  selection.map((name, values) => condition_of(options, name, values))
 }
 
 fn opposite(options: [Option], condition: Condition) -> Condition {
+  proved require condition.option < options.size
+  claim every combination: Combination {
+    if is_complete(options, combination) {
+      meets(combination, result) != meets(combination, condition)
+    }
+  }
+
   var values = Set<Size>()
   for value in 0..options[condition.option].values.size {
+    invariant every other: Size {
+      values.has(other) == (other < value and not condition.values.has(other))
+    }
+
     if not condition.values.has(value) { values.add(value) }
   }
 
   Condition { option: condition.option, values }
 }
 
+// Excludes what meets all of `given`, unless it also meets all of `needed`.
+fn unless_all(options: [Option], given: List<Condition>, needed: [Condition]) -> List<Exclusion> {
+  proved require every condition in needed { condition.option < options.size }
+  claim every combination: Combination {
+    if is_complete(options, combination) {
+      is_excluded(combination, result)
+        == (meets_all(combination, given) and not meets_all(combination, needed))
+    }
+  }
+
+  var exclusions = List<Exclusion>()
+  for at, condition in needed {
+    invariant every combination: Combination {
+      if is_complete(options, combination) {
+        is_excluded(combination, exclusions)
+          == (meets_all(combination, given) and not meets_all(combination, needed[..at]))
+      }
+    }
+
+    exclusions.push(Exclusion { conditions: given + [opposite(options, condition)] })
+  }
+
+  exclusions
+}
+
 fn exclusions_of(options: [Option], rule: Rule) -> List<Exclusion> {
+  proved require has_unique_options(options)
+  claim if succeeds {
+    every combination: Combination {
+      if is_complete(options, combination) {
+        is_excluded(combination, result) == breaks(options, combination, rule)
+      }
+    }
+  }
+
   match rule.keys().sorted() {
     ["never"] => [Exclusion { conditions: conditions_of(options, rule["never"]) }]
-    ["if", "then"] => {
-      given = conditions_of(options, rule["if"])
-      conditions_of(options, rule["then"]).map(needed => {
-        Exclusion { conditions: given + [opposite(options, needed)] }
-      })
-    }
+    ["if", "then"] =>
+      unless_all(options, conditions_of(options, rule["if"]), conditions_of(options, rule["then"]))
     else => fail Invalid { reason: `it has to have just "never", or just "if" and "then"` }
   }
 }
 
 fn view_of(options: [Option], entry: ViewEntry) -> View {
+  claim if succeeds { is_read_as(options, entry, result) }
+
   check_unique("option", entry.shows)
   shows = entry.shows.map(name => find_option(options, name))
   View { name: entry.name, shows, is_required: entry.required }
 }
 
-pub fn Entry.to_product(self) -> Product {
-  check_unique("option", @options.map(option => option.name))
-  check_unique("view", @views.map(view => view.name))
-  for option in @options { check_unique("{option.name} value", option.values) }
+fn read_rules(options: [Option], rules: [Rule]) -> List<Exclusion> {
+  proved require has_unique_options(options)
+  claim if succeeds {
+    every combination: Combination {
+      if is_complete(options, combination) {
+        is_excluded(combination, result) == any rule in rules { breaks(options, combination, rule) }
+      }
+    }
+  }
 
   var exclusions = List<Exclusion>()
-  for at, rule in @rules {
-    exclusions += exclusions_of(@options, rule) catch e {
+  for at, rule in rules {
+    invariant every combination: Combination {
+      if is_complete(options, combination) {
+        is_excluded(combination, exclusions)
+          == any earlier in rules[..at] { breaks(options, combination, earlier) }
+      }
+    }
+
+    exclusions += exclusions_of(options, rule) catch e {
       fail Invalid { reason: "rule {at + 1}: {e.reason}" }
     }
   }
 
-  views = @views.map(view => view_of(@options, view) catch e {
-    fail Invalid { reason: "view {json.quote(view.name)}: {e.reason}" }
-  })
+  exclusions
+}
 
+fn read_views(options: [Option], entries: [ViewEntry]) -> List<View> {
+  claim if succeeds {
+    result.size == entries.size
+      and every at, view in result { is_read_as(options, entries[at], view) }
+  }
+
+  var views = List<View>()
+  for entry in entries {
+    views.push(view_of(options, entry) catch e {
+      fail Invalid { reason: "view {json.quote(entry.name)}: {e.reason}" }
+    })
+  }
+
+  views
+}
+
+pub fn Entry.to_product(self) -> Product {
+  claim if succeeds { describes(self, result) and has_unique_names(result) }
+
+  check_unique("option", @options.map(option => option.name))
+  check_unique("view", @views.map(view => view.name))
+  for option in @options { check_unique("{option.name} value", option.values) }
+
+  exclusions = read_rules(@options, @rules)
+  views = read_views(@options, @views)
   Product { id: @id, revision: @revision, options: @options, exclusions, views }
 }

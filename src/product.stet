@@ -28,6 +28,28 @@ pub data Product {
     every option in view.shows { option < options.size }
   }
 
+// Tags refer to things by name, so no two options, views or values of an option may share one.
+pub spec fn has_unique_options(options: [Option]) -> Bool {
+  options.all_distinct(option => option.name)
+    and every option in options { option.values.all_distinct(value => value) }
+}
+
+pub spec fn has_unique_names(product: Product) -> Bool {
+  has_unique_options(product.options) and product.views.all_distinct(view => view.name)
+}
+
+pub spec fn meets(choices: [Size], condition: Condition) -> Bool {
+  condition.option < choices.size and condition.values.has(choices[condition.option])
+}
+
+pub spec fn meets_all(choices: [Size], conditions: [Condition]) -> Bool {
+  every condition in conditions { meets(choices, condition) }
+}
+
+pub spec fn is_excluded(choices: [Size], exclusions: [Exclusion]) -> Bool {
+  any exclusion in exclusions { meets_all(choices, exclusion.conditions) }
+}
+
 // Each choice so far is one of its option's values.
 spec fn is_offered(product: Product, choices: [Size]) -> Bool {
   choices.size <= product.options.size
@@ -36,11 +58,7 @@ spec fn is_offered(product: Product, choices: [Size]) -> Bool {
 
 // The choices so far break a rule, whatever is chosen for the remaining options.
 spec fn breaks_a_rule(product: Product, choices: [Size]) -> Bool {
-  any exclusion in product.exclusions {
-    every condition in exclusion.conditions {
-      condition.option < choices.size and condition.values.has(choices[condition.option])
-    }
-  }
+  is_excluded(choices, product.exclusions)
 }
 
 pub spec fn is_sold(product: Product, combination: [Size]) -> Bool {
