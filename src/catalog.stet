@@ -80,6 +80,36 @@ pub spec fn describes(entry: Entry, product: Product) -> Bool {
     }
 }
 
+// ## Which entries make sense, as NOTES.md says it
+
+spec fn offers(options: [Option], name: Text, values: [Text]) -> Bool {
+  any option in options {
+    option.name == name and every value in values { option.values.has(value) }
+  }
+}
+
+spec fn is_valid_part(options: [Option], selection: Selection) -> Bool {
+  selection.size > 0 and every name, values in selection { offers(options, name, values) }
+}
+
+spec fn is_valid_rule(options: [Option], rule: Rule) -> Bool {
+  (rule.size == 1 and rule.has("never") or rule.size == 2 and rule.has("if") and rule.has("then"))
+    and every _, selection in rule { is_valid_part(options, selection) }
+}
+
+spec fn is_valid_view(options: [Option], view: ViewEntry) -> Bool {
+  view.shows.all_distinct(name => name) and every name in view.shows {
+    any option in options { option.name == name }
+  }
+}
+
+pub spec fn is_valid(entry: Entry) -> Bool {
+  has_unique_options(entry.options)
+    and entry.views.all_distinct(view => view.name)
+    and (every rule in entry.rules { is_valid_rule(entry.options, rule) })
+    and every view in entry.views { is_valid_view(entry.options, view) }
+}
+
 // ## Reading an entry
 
 pub fn check_unique(kind: Str, names: [Text]) {
@@ -99,6 +129,7 @@ fn find_option(options: [Option], name: Str) -> Size {
 }
 
 fn find_value(option: Option, name: Str) -> Size {
+  claim succeeds == option.values.any(value => value == name)
   claim if succeeds { option.values.get(result) == name }
 
   option.values.find_where(value => value == name)
@@ -107,6 +138,7 @@ fn find_value(option: Option, name: Str) -> Size {
 
 fn condition_of(options: [Option], name: Text, values: [Text]) -> Condition {
   proved require has_unique_options(options)
+  claim succeeds == offers(options, name, values)
   claim if succeeds { result.option < options.size }
   claim if succeeds {
     every combination: Combination {
@@ -123,6 +155,7 @@ fn condition_of(options: [Option], name: Text, values: [Text]) -> Condition {
 
 fn conditions_of(options: [Option], selection: Selection) -> List<Condition> {
   proved require has_unique_options(options)
+  claim succeeds == is_valid_part(options, selection)
   claim if succeeds {
     every condition in result { condition.option < options.size }
   }
@@ -184,6 +217,7 @@ fn unless_all(options: [Option], given: List<Condition>, needed: [Condition]) ->
 
 fn exclusions_of(options: [Option], rule: Rule) -> List<Exclusion> {
   proved require has_unique_options(options)
+  claim succeeds == is_valid_rule(options, rule)
   claim if succeeds {
     every combination: Combination {
       if is_complete(options, combination) {
@@ -201,6 +235,7 @@ fn exclusions_of(options: [Option], rule: Rule) -> List<Exclusion> {
 }
 
 fn view_of(options: [Option], entry: ViewEntry) -> View {
+  claim succeeds == is_valid_view(options, entry)
   claim if succeeds { is_read_as(options, entry, result) }
 
   check_unique("option", entry.shows)
@@ -210,6 +245,7 @@ fn view_of(options: [Option], entry: ViewEntry) -> View {
 
 fn read_rules(options: [Option], rules: [Rule]) -> List<Exclusion> {
   proved require has_unique_options(options)
+  claim succeeds == every rule in rules { is_valid_rule(options, rule) }
   claim if succeeds {
     every combination: Combination {
       if is_complete(options, combination) {
@@ -236,6 +272,7 @@ fn read_rules(options: [Option], rules: [Rule]) -> List<Exclusion> {
 }
 
 fn read_views(options: [Option], entries: [ViewEntry]) -> List<View> {
+  claim succeeds == every entry in entries { is_valid_view(options, entry) }
   claim if succeeds {
     result.size == entries.size
       and every at, view in result { is_read_as(options, entries[at], view) }
@@ -252,6 +289,7 @@ fn read_views(options: [Option], entries: [ViewEntry]) -> List<View> {
 }
 
 pub fn Entry.to_product(self) -> Product {
+  claim succeeds == is_valid(self)
   claim if succeeds { describes(self, result) and has_unique_names(result) }
 
   check_unique("option", @options.map(option => option.name))
