@@ -1,6 +1,6 @@
 // A product's gallery: the images that can stand for each of its looks.
 import ./images { Flaw, Image, is_picture_of, is_tagged_with }
-import ./looks { Look, Looks, has_look, has_only_sold, is_grouped, looks_of }
+import ./looks { Look, Looks, has_look, has_only_sold, has_true_counts, is_grouped, looks_of }
 import ./product { Combination, Product, is_sold }
 
 pub type Gallery {
@@ -9,6 +9,7 @@ pub type Gallery {
   pub readonly pictures: Map<Look, List<Image>> = Map(),
 }
   claim has_only_sold(@product, @looks.groups)
+  claim has_true_counts(@product, @looks)
   claim every combination: Combination {
     if is_sold(@product, combination) {
       every view in 0..@product.views.size {

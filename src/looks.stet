@@ -1,5 +1,5 @@
 // Groups a product's combinations by how they look in each view. One picture serves a whole group.
-import ./product { Combination, Product, is_sold }
+import ./product { Combination, Product, is_sold, lists_all_sold }
 
 // All that a picture reveals: its view, and a value for each of the options that the view shows.
 pub data Look { view: Size, values: List<Size> }
@@ -7,7 +7,8 @@ pub data Look { view: Size, values: List<Size> }
 // The sold combinations that share a look: how many there are, and the first of them.
 pub data Group { count: Int, sample: Combination }
 
-pub data Looks { sold_count: Size, groups: Map<Look, Group> }
+// `sold` is what was counted. It takes no memory, since only claims can read it.
+pub data Looks { sold: ProofOnly<List<Combination>>, sold_count: Size, groups: Map<Look, Group> }
 
 pub spec fn has_look(product: Product, combination: [Size], look: Look) -> Bool {
   view = product.views.get(look.view) else return false
@@ -31,9 +32,24 @@ pub spec fn is_grouped(
   any look, _ in groups { look.view == view and has_look(product, combination, look) }
 }
 
+pub spec fn count_with_look(product: Product, combinations: [Combination], look: Look) -> Int {
+  combinations.count(combination => has_look(product, combination, look))
+}
+
+pub spec fn has_true_counts(product: Product, looks: Looks) -> Bool {
+  lists_all_sold(product, looks.sold)
+    and looks.sold_count == looks.sold.size
+    and every look, group in looks.groups {
+      group.count == count_with_look(product, looks.sold, look)
+    }
+}
+
 fn look_of(product: Product, view: Size, combination: [Size]) -> Look {
   proved require view < product.views.size and combination.size == product.options.size
   claim result.view == view and has_look(product, combination, result)
+  claim every other: Look {
+    if other.view == view and has_look(product, combination, other) { other == result }
+  }
 
   Look { view, values: product.views[view].shows.map(option => combination[option]) }
 }
@@ -41,11 +57,31 @@ fn look_of(product: Product, view: Size, combination: [Size]) -> Look {
 fn add_view(edit groups: Map<Look, Group>, product: Product, view: Size, sold: [Combination]) {
   proved require view < product.views.size and has_only_sold(product, groups)
   proved require every combination in sold { is_sold(product, combination) }
+  proved require every look, group in groups {
+    look.view < view and group.count == count_with_look(product, sold, look)
+  }
+
+  claim every look, group in groups {
+    look.view <= view and group.count == count_with_look(product, sold, look)
+  }
+
   claim has_only_sold(product, groups)
   claim every look, _ in old groups { groups.has(look) }
   claim every combination in sold { is_grouped(product, groups, view, combination) }
 
-  for combination in sold {
+  for at, combination in sold {
+    invariant every look, group in groups {
+      look.view <= view
+        and group.count
+          == count_with_look(product, if look.view == view { sold[..at] } else { sold }, look)
+    }
+
+    invariant every look: Look {
+      if look.view == view and not groups.has(look) {
+        count_with_look(product, sold[..at], look) == 0
+      }
+    }
+
     look = look_of(product, view, combination)
     if edit groups.get(look) is some(group) {
       group.count += 1
@@ -56,7 +92,7 @@ fn add_view(edit groups: Map<Look, Group>, product: Product, view: Size, sold: [
 }
 
 pub fn looks_of(product: Product) -> Looks {
-  claim has_only_sold(product, result.groups)
+  claim has_only_sold(product, result.groups) and has_true_counts(product, result)
   claim every combination: Combination {
     if is_sold(product, combination) {
       every view in 0..product.views.size { is_grouped(product, result.groups, view, combination) }
@@ -67,7 +103,7 @@ pub fn looks_of(product: Product) -> Looks {
   var groups = Map<Look, Group>()
   for view in 0..product.views.size { add_view(edit groups, product, view, sold) }
 
-  Looks { sold_count: sold.size, groups }
+  Looks { sold: proof_only(sold), sold_count: sold.size, groups }
 }
 
 // The name and the value of each visible option.

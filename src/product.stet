@@ -67,6 +67,15 @@ pub spec fn is_sold(product: Product, combination: [Size]) -> Bool {
     and not breaks_a_rule(product, combination)
 }
 
+// The list has everything that's sold, each just once, and nothing else. So it can be counted.
+pub spec fn lists_all_sold(product: Product, list: [Combination]) -> Bool {
+  list.all_distinct(combination => combination)
+    and (every combination in list { is_sold(product, combination) })
+    and every combination: Combination {
+      if is_sold(product, combination) { list.has(combination) }
+    }
+}
+
 fn Product.excludes(self, choices: [Size]) -> Bool {
   claim result == breaks_a_rule(self, choices)
 
@@ -79,6 +88,8 @@ fn Product.excludes(self, choices: [Size]) -> Bool {
 fn Product.choose(self, option: Size, starts: [Combination]) -> List<Combination> {
   proved require option < @options.size
   proved require every start in starts { start.size == option and is_offered(self, start) }
+  proved require starts.all_distinct(start => start)
+  claim result.all_distinct(choices => choices)
   claim every choices in result {
     choices.size == option + 1 and is_offered(self, choices) and not breaks_a_rule(self, choices)
   }
@@ -98,8 +109,20 @@ fn Product.choose(self, option: Size, starts: [Combination]) -> List<Combination
   }
 
   var continued = List<Combination>()
-  for start in starts {
+  for at, start in starts {
+    invariant continued.all_distinct(choices => choices)
+    invariant every earlier in continued {
+      earlier.size == option + 1 and starts[..at].has(earlier[..option])
+    }
+
     for value in 0..@options[option].values.size {
+      invariant continued.all_distinct(choices => choices)
+      invariant every earlier in continued {
+        earlier.size == option + 1
+          and (starts[..at].has(earlier[..option])
+            or earlier[..option] == start and earlier[option] < value)
+      }
+
       choices = start + [value]
       if not @excludes(choices) { continued.push(choices) }
     }
@@ -118,10 +141,7 @@ proof fn sold_has_valid_start(product: Product, combination: [Size], option: Siz
 // Returns them in the catalog's order. Rules are applied after each option, so the combinations
 // that begin with an excluded choice are never built.
 pub fn Product.sold_combinations(self) -> List<Combination> {
-  claim every combination in result { is_sold(self, combination) }
-  claim every combination: Combination {
-    if is_sold(self, combination) { result.has(combination) }
-  }
+  claim lists_all_sold(self, result)
 
   if @excludes([]) { return [] }
   var starts: List<Combination> = [[]]

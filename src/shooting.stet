@@ -1,7 +1,7 @@
 // The pictures to take. Each gap has exactly one look, and only a picture of that look fills it. So
 // one shot for each look with gaps is the shortest list there is, and no search is needed.
 import ./gallery { Gallery }
-import ./looks { Look, has_look }
+import ./looks { Look, count_with_look, has_look }
 import ./product { Combination, Product, is_sold }
 
 // `gallery` is a position in the list of galleries, and `sample` is the combination to photograph.
@@ -17,15 +17,16 @@ pub fn Shot.hidden_choices(self, product: Product) -> List<(Text, Text)> {
   hidden
 }
 
-// The shot is of something that's sold, in a required view, and its gallery has no such picture.
+// The shot is of something that's sold, in a required view, and its gallery has no such picture. It
+// fills one gap for each sold combination that has its look.
 spec fn is_needed(galleries: [Gallery], shot: Shot) -> Bool {
   gallery = galleries.get(shot.gallery) else return false
-  group = gallery.looks.groups.get(shot.look) else return false
-  is_sold(gallery.product, shot.sample)
+  gallery.looks.groups.has(shot.look)
+    and is_sold(gallery.product, shot.sample)
     and has_look(gallery.product, shot.sample, shot.look)
     and gallery.product.views[shot.look.view].is_required
     and not gallery.pictures.has(shot.look)
-    and shot.gaps_filled == group.count
+    and shot.gaps_filled == count_with_look(gallery.product, gallery.looks.sold, shot.look)
 }
 
 spec fn is_proposed(shots: [Shot], gallery: Int, look: Look) -> Bool {
