@@ -1,13 +1,16 @@
 // A product's gallery: the images that can stand for each of its looks.
-import ./images { Flaw, Image, is_picture_of, is_tagged_with }
+part gallery_lemmas
+
+import ./images { Flaw, Image, is_picture_of, is_tagged_with, shows_only }
 import ./looks { Look, Looks, has_look, has_only_sold, has_true_counts, is_grouped, looks_of }
-import ./product { Combination, Product, is_sold }
+import ./product { Combination, Product, has_unique_names, is_sold }
 
 pub type Gallery {
   pub readonly product: Product,
   pub readonly looks: Looks,
   pub readonly pictures: Map<Look, List<Image>> = Map(),
 }
+  claim has_unique_names(@product)
   claim has_only_sold(@product, @looks.groups)
   claim has_true_counts(@product, @looks)
   claim every combination: Combination {
@@ -33,7 +36,33 @@ pub proof fn no_shopper_is_misled(gallery: Gallery, chosen: Combination, look: L
   }
 }
 
+pub spec fn Gallery.pictures_of(self, look: Look) -> [Image] { @pictures.get(look) else [] }
+
+// The image shows a look that something on sale has.
+pub spec fn stands_for(image: Image, product: Product, look: Look) -> Bool {
+  shows_only(image, product, look) and any combination: Combination {
+    is_sold(product, combination) and has_look(product, combination, look)
+  }
+}
+
+pub spec fn is_usable(image: Image, products: [Product]) -> Bool {
+  any product in products {
+    any look: Look { stands_for(image, product, look) }
+  }
+}
+
+// The image has been added under any look that it stands for, and nothing else has changed.
+pub spec fn is_updated(before: Gallery, after: Gallery, image: Image) -> Bool {
+  identical(after.product, before.product) and every look: Look {
+    identical(
+      after.pictures_of(look),
+      before.pictures_of(look) + if stands_for(image, before.product, look) { [image] } else { [] },
+    )
+  }
+}
+
 pub fn Gallery.new(product: Product) -> Gallery {
+  proved require has_unique_names(product)
   claim identical(result.product, product) and result.pictures.is_empty()
 
   Gallery { product, looks: looks_of(product) }
@@ -41,9 +70,16 @@ pub fn Gallery.new(product: Product) -> Gallery {
 
 // Fails with a Flaw if the image can't stand for anything that's sold.
 pub fn Gallery.add(edit self, image: Image) {
-  claim identical(@product, old @product)
+  claim succeeds == any look: Look { stands_for(image, @product, look) }
+  claim is_updated(old self, self, image)
 
   look = image.look(@product)
+  prove every other: Look {
+    if stands_for(image, @product, other) { other == look and @looks.groups.has(look) }
+  } by {
+    sold_look_is_grouped(self, other)
+  }
+
   if not @looks.groups.has(look) { fail Flaw.unsold_combination }
   @pictures.get_or_insert(look, []).push(image)
 }
@@ -65,23 +101,74 @@ pub fn Gallery.gap_count(self) -> Int {
 pub data Rejection { image: Image, flaw: Flaw }
 pub data Assignment { galleries: List<Gallery>, rejections: List<Rejection> }
 
+// Each product has a gallery, which has every image that stands for one of its looks, in the
+// library's order, and no other.
+pub spec fn are_galleries_of(galleries: [Gallery], products: [Product], library: [Image]) -> Bool {
+  galleries.size == products.size and every at, gallery in galleries {
+    identical(gallery.product, products[at]) and every look: Look {
+      identical(
+        gallery.pictures_of(look),
+        library.filter(image => stands_for(image, products[at], look)),
+      )
+    }
+  }
+}
+
+pub spec fn is_unambiguous(products: [Product]) -> Bool {
+  products.all_distinct(product => product.id)
+    and every product in products { has_unique_names(product) }
+}
+
+// Adds the image to its product's gallery.
+fn place(edit galleries: List<Gallery>, positions: Map<Text, Size>, image: Image) {
+  proved require every at, gallery in galleries { positions.get(gallery.product.id) == at }
+  proved require every id, at in positions {
+    at < galleries.size and galleries[at].product.id == id
+  }
+
+  claim galleries.size == old galleries.size
+  claim succeeds == any gallery in old galleries {
+    any look: Look { stands_for(image, gallery.product, look) }
+  }
+
+  claim every at, gallery in galleries { is_updated(old galleries[at], gallery, image) }
+
+  id = image.tags.product else fail Flaw.missing_tag("product")
+  at = positions.get(id) else fail Flaw.unknown_product(id)
+  galleries[at].add(image)
+}
+
 // Puts each image in its product's gallery, or else among the rejections.
 pub fn assign(products: [Product], library: [Image]) -> Assignment {
-  claim result.galleries.size == products.size
-  claim every at, gallery in result.galleries { identical(gallery.product, products[at]) }
+  proved require is_unambiguous(products)
+  claim are_galleries_of(result.galleries, products, library)
+  claim identical(
+    result.rejections.map(rejection => rejection.image),
+    library.filter(image => not is_usable(image, products)),
+  )
 
   var positions = Map<Text, Size>()
-  for at, each in products { positions[each.id] = at }
+  for at, each in products {
+    invariant every earlier in 0..at { positions.get(products[earlier].id) == earlier }
+    invariant every id, position in positions { position < at and products[position].id == id }
 
-  var galleries = products.map(Gallery.new), rejections = List<Rejection>()
-  for image in library {
-    {
-      id = image.tags.product else fail Flaw.missing_tag("product")
-      at = positions.get(id) else fail Flaw.unknown_product(id)
-      galleries[at].add(image)
-    } catch flaw {
+    positions[each.id] = at
+  }
+
+  var galleries = products.map(each => Gallery(each)), rejections = List<Rejection>()
+  for done, image in library {
+    invariant are_galleries_of(galleries, products, library[..done])
+    invariant identical(
+      rejections.map(rejection => rejection.image),
+      library[..done].filter(each => not is_usable(each, products)),
+    )
+
+    spec before = galleries
+    place(edit galleries, positions, image) catch flaw {
       rejections.push(Rejection { image, flaw })
     }
+
+    proof one_more_image(before, galleries, products, library, done)
   }
 
   Assignment { galleries, rejections }

@@ -1,7 +1,7 @@
 // A tagged image, and what its tags say that it shows.
 import json { Json }
 import ./looks { Look }
-import ./product { Product }
+import ./product { Product, has_unique_names }
 
 // People tag the images, so any tag may be missing. `options` has a value by its option's name.
 pub data Tags {
@@ -61,8 +61,22 @@ pub spec fn is_tagged_with(image: Image, product: Product, option: Int, value: I
   image.tags.options.get(offered.name) == name
 }
 
+pub spec fn has_option(product: Product, name: Text) -> Bool {
+  any option in product.options { option.name == name }
+}
+
+// It's a picture of the look, and of nothing else that might be visible.
+pub spec fn shows_only(image: Image, product: Product, look: Look) -> Bool {
+  is_picture_of(image, product, look)
+    and every name, _ in image.tags.options { has_option(product, name) }
+}
+
 fn Image.value_of(self, product: Product, option: Size) -> Size {
+  proved require has_unique_names(product)
   claim if succeeds { is_tagged_with(self, product, option, result) }
+  claim every value: Size {
+    if is_tagged_with(self, product, option, value) { succeeds and result == value }
+  }
 
   offered = product.options[option]
   tagged = @tags.options.get(offered.name) else fail Flaw.missing_tag(offered.name)
@@ -72,7 +86,11 @@ fn Image.value_of(self, product: Product, option: Size) -> Size {
 // Fails with the first Flaw that it finds. The values of options that the view hides don't matter,
 // even if they're no longer offered. Whether the look is sold is for the gallery to say.
 pub fn Image.look(self, product: Product) -> Look {
-  claim if succeeds { is_picture_of(self, product, result) }
+  proved require has_unique_names(product)
+  claim if succeeds { shows_only(self, product, result) }
+  claim every look: Look {
+    if shows_only(self, product, look) { succeeds and result == look }
+  }
 
   product_id = @tags.product else fail Flaw.missing_tag("product")
   if product_id != product.id { fail Flaw.unknown_product(product_id) }

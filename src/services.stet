@@ -4,6 +4,7 @@ import json { Json }
 import settings
 import web
 import ./catalog
+import ./gallery { is_unambiguous }
 import ./images { Image }
 import ./product { Product }
 
@@ -59,6 +60,8 @@ fn check_ids(ids: [Text]) {
 }
 
 pub fn fetch_products(api: web.Client) -> List<Product> {
+  claim if succeeds { is_unambiguous(result) }
+
   entries = fetch_all<catalog.Entry>(api, "products")
   check_ids(entries.map(entry => entry.id))
   entries.map(entry => entry.to_product() catch e {
