@@ -1,8 +1,10 @@
 // A product's gallery: the images that can stand for each of its looks.
 part gallery_lemmas
 
-import ./images { Flaw, Image, is_picture_of, is_tagged_with, shows_only }
-import ./looks { Look, Looks, has_look, has_only_sold, has_true_counts, is_grouped, looks_of }
+import ./images { Flaw, Image, has_flaw, is_picture_of, is_tagged_with, shows_only }
+import ./looks {
+  Look, Looks, has_look, has_only_sold, has_true_counts, is_grouped, is_on_sale, looks_of,
+}
 import ./product { Combination, Product, has_unique_names, is_sold }
 
 pub type Gallery {
@@ -40,9 +42,7 @@ pub spec fn Gallery.pictures_of(self, look: Look) -> [Image] { @pictures.get(loo
 
 // The image shows a look that something on sale has.
 pub spec fn stands_for(image: Image, product: Product, look: Look) -> Bool {
-  shows_only(image, product, look) and any combination: Combination {
-    is_sold(product, combination) and has_look(product, combination, look)
-  }
+  shows_only(image, product, look) and is_on_sale(product, look)
 }
 
 pub spec fn is_usable(image: Image, products: [Product]) -> Bool {
@@ -72,6 +72,7 @@ pub fn Gallery.new(product: Product) -> Gallery {
 pub fn Gallery.add(edit self, image: Image) {
   claim succeeds == any look: Look { stands_for(image, @product, look) }
   claim is_updated(old self, self, image)
+  claim if fails Flaw(flaw) { has_flaw(image, @product, flaw) }
 
   look = image.look(@product)
   prove every other: Look {
@@ -119,6 +120,16 @@ pub spec fn is_unambiguous(products: [Product]) -> Bool {
     and every product in products { has_unique_names(product) }
 }
 
+// The flaw is true of the image, and of the product that it's tagged with.
+pub spec fn is_true_reason(flaw: Flaw, image: Image, products: [Product]) -> Bool {
+  id = image.tags.product else return flaw is :missing_tag("product")
+  if every product in products { product.id != id } {
+    return flaw is :unknown_product(named) and named == id
+  }
+
+  any product in products { product.id == id and has_flaw(image, product, flaw) }
+}
+
 // Adds the image to its product's gallery.
 fn place(edit galleries: List<Gallery>, positions: Map<Text, Size>, image: Image) {
   proved require every at, gallery in galleries { positions.get(gallery.product.id) == at }
@@ -127,6 +138,10 @@ fn place(edit galleries: List<Gallery>, positions: Map<Text, Size>, image: Image
   }
 
   claim galleries.size == old galleries.size
+  claim if fails Flaw(flaw) {
+    is_true_reason(flaw, image, (old galleries).map(gallery => gallery.product))
+  }
+
   claim succeeds == any gallery in old galleries {
     any look: Look { stands_for(image, gallery.product, look) }
   }
@@ -142,6 +157,10 @@ fn place(edit galleries: List<Gallery>, positions: Map<Text, Size>, image: Image
 pub fn assign(products: [Product], library: [Image]) -> Assignment {
   proved require is_unambiguous(products)
   claim are_galleries_of(result.galleries, products, library)
+  claim every rejection in result.rejections {
+    is_true_reason(rejection.flaw, rejection.image, products)
+  }
+
   claim identical(
     result.rejections.map(rejection => rejection.image),
     library.filter(image => not is_usable(image, products)),
@@ -164,6 +183,7 @@ pub fn assign(products: [Product], library: [Image]) -> Assignment {
     )
 
     spec before = galleries
+    prove identical(before.map(gallery => gallery.product), products)
     place(edit galleries, positions, image) catch flaw {
       rejections.push(Rejection { image, flaw })
     }

@@ -1,6 +1,6 @@
 // A tagged image, and what its tags say that it shows.
 import json { Json }
-import ./looks { Look }
+import ./looks { Look, is_on_sale }
 import ./product { Product, has_unique_names }
 
 // People tag the images, so any tag may be missing. `options` has a value by its option's name.
@@ -71,8 +71,40 @@ pub spec fn shows_only(image: Image, product: Product, look: Look) -> Bool {
     and every name, _ in image.tags.options { has_option(product, name) }
 }
 
+pub spec fn is_shown(image: Image, product: Product, option: Int) -> Bool {
+  any view in product.views {
+    image.tags.view == view.name and view.shows.any(each => each == option)
+  }
+}
+
+// What the flaw says about the image is so, if it's taken as a picture of this product.
+pub spec fn has_flaw(image: Image, product: Product, flaw: Flaw) -> Bool {
+  tags = image.tags
+  match flaw {
+    :missing_tag(name) => name == "product" and tags.product is none
+      or name == "revision" and tags.revision is none
+      or name == "view" and tags.view is none
+      or not tags.options.has(name) and any at, option in product.options {
+        option.name == name and is_shown(image, product, at)
+      }
+    :unknown_product(id) => tags.product == id and id != product.id
+    :other_revision(tagged, current) =>
+      tags.revision == tagged and current == product.revision and tagged != current
+    :unknown_view(name) => tags.view == name and every view in product.views { view.name != name }
+    :unknown_option(name) => tags.options.has(name) and not has_option(product, name)
+    :unoffered_value(name, value) => tags.options.get(name) == value
+      and any at, option in product.options {
+        option.name == name and is_shown(image, product, at) and not option.values.has(value)
+      }
+    :unsold_combination => any look: Look {
+      shows_only(image, product, look) and not is_on_sale(product, look)
+    }
+  }
+}
+
 fn Image.value_of(self, product: Product, option: Size) -> Size {
   proved require has_unique_names(product)
+  claim if fails Flaw(flaw) and is_shown(self, product, option) { has_flaw(self, product, flaw) }
   claim if succeeds { is_tagged_with(self, product, option, result) }
   claim every value: Size {
     if is_tagged_with(self, product, option, value) { succeeds and result == value }
@@ -87,6 +119,7 @@ fn Image.value_of(self, product: Product, option: Size) -> Size {
 // even if they're no longer offered. Whether the look is sold is for the gallery to say.
 pub fn Image.look(self, product: Product) -> Look {
   proved require has_unique_names(product)
+  claim if fails Flaw(flaw) { has_flaw(self, product, flaw) }
   claim if succeeds { shows_only(self, product, result) }
   claim every look: Look {
     if shows_only(self, product, look) { succeeds and result == look }

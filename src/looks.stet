@@ -16,6 +16,12 @@ pub spec fn has_look(product: Product, combination: [Size], look: Look) -> Bool 
     and every at, option in view.shows { combination.get(option) == look.values[at] }
 }
 
+pub spec fn is_on_sale(product: Product, look: Look) -> Bool {
+  any combination: Combination {
+    is_sold(product, combination) and has_look(product, combination, look)
+  }
+}
+
 // Each group's sample is sold, and has the group's look.
 pub spec fn has_only_sold(product: Product, groups: Map<Look, Group>) -> Bool {
   every look, group in groups {
