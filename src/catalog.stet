@@ -33,7 +33,7 @@ spec fn is_complete(options: [Option], combination: [Size]) -> Bool {
 }
 
 // The combination's value for the option with this name is one of these.
-spec fn has_one_of(options: [Option], combination: [Size], name: Text, values: [Text]) -> Bool {
+pub spec fn has_one_of(options: [Option], combination: [Size], name: Text, values: [Text]) -> Bool {
   any at, option in options {
     option.name == name
       and at < combination.size

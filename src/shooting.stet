@@ -57,30 +57,49 @@ fn shots_for(galleries: [Gallery], at: Size) -> List<Shot> {
   shots
 }
 
-// Shots that fill as many gaps as each other stay in the catalog's order.
-pub fn shooting_list(galleries: [Gallery]) -> List<Shot> {
-  claim every shot in result { is_needed(galleries, shot) }
-  claim has_no_repeats(result)
-  claim every at in 1..result.size { result[at - 1].gaps_filled >= result[at].gaps_filled }
-
-  // Every required view of everything that's sold has an existing picture or a proposed one.
-  claim every at, gallery in galleries {
+// Every required view of everything that's sold has an existing picture or a proposed one.
+pub spec fn fills_every_gap(shots: [Shot], galleries: [Gallery]) -> Bool {
+  every at, gallery in galleries {
     every combination: Combination {
       every view in 0..gallery.product.views.size {
         if is_sold(gallery.product, combination) and gallery.product.views[view].is_required {
           any look, _ in gallery.looks.groups {
             look.view == view
               and has_look(gallery.product, combination, look)
-              and (gallery.pictures.has(look) or is_proposed(result, at, look))
+              and (gallery.pictures.has(look) or is_proposed(shots, at, look))
           }
         }
       }
     }
   }
+}
+
+pub spec fn is_shooting_list(shots: [Shot], galleries: [Gallery]) -> Bool {
+  (every shot in shots { is_needed(galleries, shot) })
+    and has_no_repeats(shots)
+    and (every at in 1..shots.size { shots[at - 1].gaps_filled >= shots[at].gaps_filled })
+    and fills_every_gap(shots, galleries)
+}
+
+// Shots that fill as many gaps as each other stay in the catalog's order.
+pub fn shooting_list(galleries: [Gallery]) -> List<Shot> {
+  claim is_shooting_list(result, galleries)
 
   var shots = List<Shot>()
-  for at in 0..galleries.size { shots.append(shots_for(galleries, at)) }
+  for at in 0..galleries.size {
+    invariant every shot in shots { shot.gallery < at and is_needed(galleries, shot) }
+    invariant has_no_repeats(shots)
+    invariant every earlier in 0..at {
+      every look, _ in galleries[earlier].looks.groups {
+        if galleries[earlier].has_gaps_in(look) { is_proposed(shots, earlier, look) }
+      }
+    }
+
+    shots.append(shots_for(galleries, at))
+  }
 
   shots.sort_by(shot => -shot.gaps_filled)
+  prove has_no_repeats(shots)
+  prove fills_every_gap(shots, galleries)
   shots
 }
