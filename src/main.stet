@@ -5,8 +5,11 @@ import io
 import printf
 import system
 import tasks
+import ./catalog { Entry }
 import ./gallery { Assignment, assign }
+import ./images { Image }
 import ./json_report
+import ./rules { is_report_on }
 import ./services
 import ./shooting { Shot, shooting_list }
 import ./text_report
@@ -24,6 +27,18 @@ table Cause   | exit_code: u8 {
 }
 
 data Failure { cause: Cause, message: Text }
+
+// A report is only printed once both services have been read in full, and it's about what they
+// sent.
+claim before print_report(assignment, shots, _) {
+  any services.fetch_all<Entry>(_, _) returned entries {
+    any services.fetch_all<Image>(_, _) returned library {
+      is_report_on(entries, library, assignment.galleries, shots)
+    }
+  }
+}
+
+claim never uses Stdout except [print_report, cli.read, cli.report]
 
 fn print_report(assignment: Assignment, shots: [Shot], options: Options) {
   io.with_stdout(add => {

@@ -43,6 +43,18 @@ fn fetch_page<T: Json + Owned>(api: web.Client, path: Url) -> Page<T> {
 }
 
 fn fetch_all<T: Json + Owned>(api: web.Client, collection: Str) -> List<T> {
+  // It reads on to a page that says it's the last, and every item of every page is in the result.
+  claim if succeeds { fetch_page<T> never failed }
+  claim if succeeds {
+    any fetch_page<T>(_, _) returned read_page { (read_page.next else "") == "" }
+  }
+
+  claim if succeeds {
+    every fetch_page<T>(_, _) returned read_page {
+      every item in read_page.items { result.any(each => identical(each, item)) }
+    }
+  }
+
   var page = fetch_page<T>(api, "/{collection}")
   var items = List<T>(), cursors = Set<Text>()
   loop {
@@ -61,6 +73,12 @@ fn check_ids(ids: [Text]) {
 
 pub fn fetch_products(api: web.Client) -> List<Product> {
   claim if succeeds { is_unambiguous(result) }
+  claim if succeeds {
+    any fetch_all<catalog.Entry>(_, _) returned entries {
+      result.size == entries.size
+        and every at, product in result { catalog.describes(entries[at], product) }
+    }
+  }
 
   entries = fetch_all<catalog.Entry>(api, "products")
   check_ids(entries.map(entry => entry.id))
