@@ -130,6 +130,18 @@ pub spec fn is_true_reason(flaw: Flaw, image: Image, products: [Product]) -> Boo
   any product in products { product.id == id and has_flaw(image, product, flaw) }
 }
 
+// They're just the images that stand for nothing, in the library's order, each with a true reason.
+pub spec fn are_rejections_of(
+  rejections: [Rejection],
+  products: [Product],
+  library: [Image],
+) -> Bool {
+  identical(
+    rejections.map(rejection => rejection.image),
+    library.filter(image => not is_usable(image, products)),
+  ) and every rejection in rejections { is_true_reason(rejection.flaw, rejection.image, products) }
+}
+
 // Adds the image to its product's gallery.
 fn place(edit galleries: List<Gallery>, positions: Map<Text, Size>, image: Image) {
   proved require every at, gallery in galleries { positions.get(gallery.product.id) == at }
@@ -157,14 +169,7 @@ fn place(edit galleries: List<Gallery>, positions: Map<Text, Size>, image: Image
 pub fn assign(products: [Product], library: [Image]) -> Assignment {
   proved require is_unambiguous(products)
   claim are_galleries_of(result.galleries, products, library)
-  claim every rejection in result.rejections {
-    is_true_reason(rejection.flaw, rejection.image, products)
-  }
-
-  claim identical(
-    result.rejections.map(rejection => rejection.image),
-    library.filter(image => not is_usable(image, products)),
-  )
+  claim are_rejections_of(result.rejections, products, library)
 
   var positions = Map<Text, Size>()
   for at, each in products {
@@ -192,4 +197,24 @@ pub fn assign(products: [Product], library: [Image]) -> Assignment {
   }
 
   Assignment { galleries, rejections }
+}
+
+// No image is lost, and none is both shown and rejected.
+pub proof fn is_shown_or_rejected(
+  assignment: Assignment,
+  products: [Product],
+  library: [Image],
+  image: Image,
+) {
+  require are_galleries_of(assignment.galleries, products, library)
+  require are_rejections_of(assignment.rejections, products, library)
+  require library.any(each => identical(each, image))
+
+  spec is_shown = any gallery in assignment.galleries {
+    any look: Look {
+      gallery.pictures_of(look).any(each => identical(each, image))
+    }
+  }
+
+  claim is_shown != assignment.rejections.any(rejection => identical(rejection.image, image))
 }

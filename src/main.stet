@@ -6,7 +6,7 @@ import printf
 import system
 import tasks
 import ./catalog { Entry }
-import ./gallery { Assignment, assign }
+import ./gallery { Assignment, are_rejections_of, assign }
 import ./images { Image }
 import ./json_report
 import ./rules { is_report_on }
@@ -34,6 +34,11 @@ claim before print_report(assignment, shots, _) {
   any services.fetch_all<Entry>(_, _) returned entries {
     any services.fetch_all<Image>(_, _) returned library {
       is_report_on(entries, library, assignment.galleries, shots)
+        and are_rejections_of(
+          assignment.rejections,
+          assignment.galleries.map(gallery => gallery.product),
+          library,
+        )
     }
   }
 }
