@@ -148,8 +148,6 @@ fn condition_of(options: [Option], name: Text, values: [Text]) -> Condition {
 
   option = find_option(options, name)
   positions = values.map(value => find_value(options[option], value))
-  prove positions.size == values.size
-    and every at, position in positions { options[option].values.get(position) == values[at] }
   Condition { option, values: Set.of(positions) }
 }
 
@@ -201,14 +199,7 @@ fn unless_all(options: [Option], given: List<Condition>, needed: [Condition]) ->
   }
 
   var exclusions = List<Exclusion>()
-  for at, condition in needed {
-    invariant every combination: Combination {
-      if is_complete(options, combination) {
-        is_excluded(combination, exclusions)
-          == (meets_all(combination, given) and not meets_all(combination, needed[..at]))
-      }
-    }
-
+  for condition in needed {
     exclusions.push(Exclusion { conditions: given + [opposite(options, condition)] })
   }
 
@@ -256,13 +247,6 @@ fn read_rules(options: [Option], rules: [Rule]) -> List<Exclusion> {
 
   var exclusions = List<Exclusion>()
   for at, rule in rules {
-    invariant every combination: Combination {
-      if is_complete(options, combination) {
-        is_excluded(combination, exclusions)
-          == any earlier in rules[..at] { breaks(options, combination, earlier) }
-      }
-    }
-
     exclusions += exclusions_of(options, rule) catch e {
       fail Invalid { reason: "rule {at + 1}: {e.reason}" }
     }

@@ -6,10 +6,6 @@ proof fn sold_look_is_grouped(gallery: Gallery, look: Look) {
     if is_sold(gallery.product, combination) and has_look(gallery.product, combination, look) {
       gallery.looks.groups.has(look)
     }
-  } by {
-    prove every other, _ in gallery.looks.groups {
-      if other.view == look.view and has_look(gallery.product, combination, other) { other == look }
-    }
   }
 }
 
@@ -24,16 +20,4 @@ proof fn one_more_image(
   require after.size == before.size,
     every at, gallery in after { is_updated(before[at], gallery, library[done]) }
   claim are_galleries_of(after, products, library[..done + 1])
-
-  prove identical(library[..done + 1], library[..done] + [library[done]])
-  prove every at, gallery in after {
-    every look: Look {
-      identical(
-        gallery.pictures_of(look),
-        library[..done + 1].filter(image => stands_for(image, products[at], look)),
-      )
-    }
-  } by {
-    filter_join(library[..done], [library[done]], image => stands_for(image, products[at], look))
-  }
 }

@@ -106,6 +106,11 @@ fn Product.choose(self, option: Size, starts: [Combination]) -> List<Combination
     }
   } by {
     sold_has_valid_start(self, combination, option)
+
+    // This is the claim above, for the combination's own start and value.
+    prove every at, start in starts {
+      if start == combination[..option] { result.has(starts[at] + [combination[option]]) }
+    }
   }
 
   var continued = List<Combination>()

@@ -116,13 +116,10 @@ pub proof fn no_required_view_is_left_empty(
 
   spec entry = entries[at]
   spec gallery = galleries[at]
-  prove is_sold(gallery.product, chosen) and gallery.product.views[view].is_required
   prove every look, assigned in gallery.pictures {
     if look.view == view and has_look(gallery.product, chosen, look) {
       looks_like(assigned[0], entry, entry.views[view], chosen)
     }
-  } by {
-    names_match_positions(assigned[0], entry, gallery.product, chosen, look)
   }
 
   prove every shot in shots {

@@ -88,8 +88,9 @@ pub fn shooting_list(galleries: [Gallery]) -> List<Shot> {
   var shots = List<Shot>()
   for at in 0..galleries.size {
     invariant every shot in shots { shot.gallery < at and is_needed(galleries, shot) }
-    invariant has_no_repeats(shots)
-    invariant every earlier in 0..at {
+
+    // Each gallery adds shots of its own, so none is repeated, and earlier ones stay complete.
+    invariant has_no_repeats(shots) and every earlier in 0..at {
       every look, _ in galleries[earlier].looks.groups {
         if galleries[earlier].has_gaps_in(look) { is_proposed(shots, earlier, look) }
       }
