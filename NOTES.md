@@ -4,6 +4,7 @@
 - SPEC.md doesn't give the API of either service. README.md has the ones that were assumed. Do the real ones match?
 - Who knows what a picture shows? It's taken that the catalog lists each product's views and the options visible in each, and that a picture is of exactly one view. So a close-up that happens to catch a leg is still taken to hide the legs.
 - The shooting list has to be short, and also to complete every gallery. Where those conflict, it's complete: it's never cut off, and the most useful pictures come first.
+- Does the media library write null for a tag that isn't set? A null product, revision or view is taken as missing. But a null `tags`, `options` or option value fails the whole run, as any malformed page does.
 
 ## Rules that must always hold
 1. A shopper is never shown a picture of another product or design revision, or one in which a visible option differs from what they chose.
@@ -21,6 +22,7 @@
 - Every image that fits is in the gallery. They're in the catalog's order of views and combinations, and then in the library's order.
 - All products share one shooting list. Ties keep the catalog's order, and a shot's hidden options are those of the first sold combination that it stands for.
 - A product with nothing on sale is reported with no combinations, and needs no pictures.
-- The whole run fails if an id or a name is repeated, if a rule or a view names something that its product lacks, or if a rule has an empty or unknown part. Other unknown JSON fields are ignored.
+- The whole run fails if an id or a name is repeated, if a rule or a view names something that its product lacks, or if a rule has an unknown part, or one that names no option. Other unknown JSON fields are ignored.
+- A rule may list no values for an option, and then no combination fits that part.
 - A page may be up to 16 MiB. It's tried up to four times, for 30 s each, after a lost call or a 429, 500, 502, 503 or 504. Redirects aren't followed.
 - A token is only sent over https, or to this machine.

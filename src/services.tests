@@ -79,3 +79,15 @@ test "another machine is called over https, or over plain http if there's no tok
   tokens = http.sent.flat_map(call => call.secrets.map(((_, value)) => value))
   expect tokens.join(", ") == if has_token { "Bearer one, Bearer two" } else { "" }
 }
+
+test "a null product, revision or view is a missing tag" {
+  tags = `{"product": null, "revision": null, "view": null}`
+  expect images_from([`{"items": [{"id": "a", "url": "a", "tags": ` + tags + `}]}`])
+    == [Image { id: "a", url: "a" }]
+}
+
+test "any other null in an image's tags is refused" {
+  tags = each(`null`, `{"options": null}`, `{"options": {"legs": null}}`)
+  page = `{"items": [{"id": "a", "url": "a", "tags": ` + tags + `}]}`
+  expect images_from([page]) fails Unreadable { .. }
+}
