@@ -34,17 +34,33 @@ A combination fits `{"fabric": ["linen", "velvet"], "legs": ["oak"]}` if it has 
 **`GET $MEDIA_URL/images`** lists images as in [demo/images](demo/images), tagged with a `product`, a `revision`, a `view` and `options`. The tags are trusted, and the pictures themselves are never fetched.
 
 ## What's proved
-For any product, once its rules have been read, and any images:
+The proofs start from the pages once their JSON has been decoded, and end at the galleries, rejections and shots that are handed over for printing. They hold for any catalog and library. [src/rules.stet](src/rules.stet) states the main ones, and src/main.stet ties them to what's printed.
+
+**The catalog**
+- A combination is taken as sold exactly when the table above says so, and a view shows exactly the options that it names.
+- A product's entry is refused exactly when it repeats a name, names something that it lacks, or has a malformed rule.
+
+**The images**
 - An image in a gallery is tagged with that product and revision, and with the same view and visible options as each combination that it stands for.
-- Every shot is of a combination that's sold.
+- Every image whose tags match something that's sold in that way is in the gallery, unless it's also tagged with an option that its product lacks.
+- Every other image is rejected, so none is lost, and none is both shown and rejected. The flaw that's recorded for it is true of its tags.
+
+**The shooting list**
+- Every shot is of a combination that's sold, in a required view.
 - Every required view of every sold combination has a picture in the gallery or on the shooting list.
-- No shot is listed twice, is of an optional view, or repeats a picture that's in the gallery.
-- The shots are in descending order of their gap counts.
+- No shot is listed twice, or repeats a usable image in the library.
+- A shot's count of gaps is the number of sold combinations that it stands for, and the shots are in descending order of that. The counts of combinations for a product and for a picture are right too.
+
+**The services**
+- A report is only printed after each service has sent a page that says it's the last, with no page given up on. It's worked out from every item of every page that was read.
 
 ## What's only tested
-- That the rules are read correctly from JSON, that every usable image gets into its gallery, that the counts of gaps and combinations are right, and that the JSON report says what was worked out. These are compared with a plain model on random shops.
-- The text report, and the reason that's given for rejecting an image.
-- Paging and tokens, and that there's no report if a service fails. These run against fake services with simulated faults.
+- **Decoding the pages, and writing the reports.** Both reports are compared in full with a plain model's on random shops, including products with no options or views, and options with one value or none.
+- **Some of what the reports say,** by the same comparison: a gallery's total of gaps, which of an image's flaws is named and whether it counts as misleading, the order of views and of tied shots, and which hidden options a shot is given.
+- **The calls.** That each page is asked for by the right cursor, that a repeated image id is refused, and that healthy services do get a report. So are retries, the limits on a page's time and size, that redirects aren't followed, and where tokens are sent. These run against fake services, with failures on any page of either one, and with simulated faults.
+- **Size.** A script runs the built program over real HTTP on three million combinations. Nothing proves that a run ends or fits in memory. Indexes and sums that the compiler can't prove safe are checked as it runs, and would stop it with exit code 101.
+
+Nothing can check that an image's tags are true to the picture, or that the catalog is right about what a view shows.
 
 ## Size
 One product's sold combinations are all in memory at once. A product with 10 million took 4 s and 750 MB, and one with 40 million took 14 s and 3 GB.
