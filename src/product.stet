@@ -105,12 +105,7 @@ fn Product.choose(self, option: Size, starts: [Combination]) -> List<Combination
       result.has(combination[..option + 1])
     }
   } by {
-    sold_has_valid_start(self, combination, option)
-
-    // This is the claim above, for the combination's own start and value.
-    prove every at, start in starts {
-      if start == combination[..option] { result.has(starts[at] + [combination[option]]) }
-    }
+    sold_start_is_continued(self, combination, option, starts, result)
   }
 
   var continued = List<Combination>()
@@ -134,6 +129,33 @@ fn Product.choose(self, option: Size, starts: [Combination]) -> List<Combination
   }
 
   continued
+}
+
+proof fn sold_start_is_continued(
+  product: Product,
+  combination: [Size],
+  option: Size,
+  starts: [Combination],
+  continued: [Combination],
+) {
+  require is_sold(product, combination),
+    option < combination.size,
+    starts.has(combination[..option])
+  require every start in starts {
+    every value in 0..product.options[option].values.size {
+      breaks_a_rule(product, start + [value]) or continued.has(start + [value])
+    }
+  }
+
+  claim continued.has(combination[..option + 1])
+
+  sold_has_valid_start(product, combination, option)
+
+  // The search is slow unless it's shown which start and which value to try.
+  if starts.first_where(each => each == combination[..option]) is some(start) {
+    prove identical(start + [combination[option]], combination[..option + 1])
+    prove continued.has(start + [combination[option]])
+  }
 }
 
 // Whatever is sold can be reached one choice at a time, without breaking a rule on the way.
