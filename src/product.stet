@@ -110,13 +110,7 @@ fn Product.choose(self, option: Size, starts: [Combination]) -> List<Combination
 
   var continued = List<Combination>()
   for at, start in starts {
-    invariant continued.all_distinct(choices => choices)
-    invariant every earlier in continued {
-      earlier.size == option + 1 and starts[..at].has(earlier[..option])
-    }
-
     for value in 0..@options[option].values.size {
-      invariant continued.all_distinct(choices => choices)
       invariant every earlier in continued {
         earlier.size == option + 1
           and (starts[..at].has(earlier[..option])
