@@ -49,3 +49,33 @@ test "each image goes to its own product, or is rejected" {
     Rejection { image: library[3], flaw: :missing_tag("product") },
   ]
 }
+
+// The sofa's front view also shows the filling here, so two tags can be there and one missing.
+fn flaw_in(image: Image) -> Flaw {
+  var product = sofa()
+  product.views[0].shows.push(2)
+  assign([product], [image]).rejections[0].flaw
+}
+
+test "a missing tag doesn't hide a visible value that isn't offered" {
+  expect flaw_in(picture("a", "front", [("legs", "brass")])) == :unoffered_value("legs", "brass")
+
+  var undated = close_up("b", "silk")
+  undated.tags.revision = none
+  expect flaw_in(undated) == :unoffered_value("fabric", "silk")
+}
+
+test "a missing or unknown tag doesn't hide a combination that isn't sold" {
+  var image = front("a", "velvet", "steel")
+  expect flaw_in(image) == :unsold_combination
+
+  image.tags.options["filling"] = "foam"
+  image.tags.options["piping"] = "red"
+  expect flaw_in(image) == :unsold_combination
+}
+
+test "an image that may show something on sale only needs its tags corrected" {
+  expect flaw_in(front("a", "velvet", "oak")) == :missing_tag("filling")
+  expect flaw_in(picture("b", "close-up", [("legs", "brass")])) == :missing_tag("fabric")
+  expect flaw_in(picture("c", "back", [("legs", "brass")])) == :unknown_view("back")
+}
