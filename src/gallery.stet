@@ -1,7 +1,9 @@
 // A product's gallery: the images that can stand for each of its looks.
 part gallery_lemmas
 
-import ./images { Flaw, Image, has_flaw, is_picture_of, is_tagged_with, shows_only }
+import ./images {
+  Flaw, Image, has_flaw, is_misleading, is_picture_of, is_tagged_with, shows_only, would_mislead,
+}
 import ./looks {
   Look, Looks, has_look, has_only_sold, has_true_counts, is_grouped, is_on_sale, looks_of,
 }
@@ -73,6 +75,9 @@ pub fn Gallery.add(edit self, image: Image) {
   claim succeeds == any look: Look { stands_for(image, @product, look) }
   claim is_updated(old self, self, image)
   claim if fails Flaw(flaw) { has_flaw(image, @product, flaw) }
+  claim if fails Flaw(flaw) and image.tags.product == @product.id {
+    is_misleading(flaw) == would_mislead(image, @product)
+  }
 
   look = image.look(@product)
   prove every other: Look {
@@ -120,14 +125,19 @@ pub spec fn is_unambiguous(products: [Product]) -> Bool {
     and every product in products { has_unique_names(product) }
 }
 
-// The flaw is true of the image, and of the product that it's tagged with.
+// The flaw is true of the image, and of the product that it's tagged with. It counts as
+// misleading exactly when the image would mislead.
 pub spec fn is_true_reason(flaw: Flaw, image: Image, products: [Product]) -> Bool {
   id = image.tags.product else return flaw is :missing_tag("product")
   if every product in products { product.id != id } {
     return flaw is :unknown_product(named) and named == id
   }
 
-  any product in products { product.id == id and has_flaw(image, product, flaw) }
+  any product in products {
+    product.id == id
+      and has_flaw(image, product, flaw)
+      and is_misleading(flaw) == would_mislead(image, product)
+  }
 }
 
 // They're just the images that stand for nothing, in the library's order, each with a true reason.

@@ -1,7 +1,7 @@
 // A tagged image, and what its tags say that it shows.
 import json { Json }
 import ./looks { Look, is_on_sale }
-import ./product { Product, has_unique_names }
+import ./product { Combination, Product, has_unique_names, is_sold }
 
 // People tag the images, so any tag may be missing. `options` has a value by its option's name.
 pub data Tags {
@@ -75,6 +75,28 @@ pub spec fn is_shown(image: Image, product: Product, option: Int) -> Bool {
   any view in product.views {
     image.tags.view == view.name and view.shows.any(each => each == option)
   }
+}
+
+// The combination agrees with each visible option that the image has a tag for.
+pub spec fn could_show(image: Image, product: Product, combination: [Size]) -> Bool {
+  every at, option in product.options {
+    if is_shown(image, product, at) and image.tags.options.has(option.name) {
+      combination.get(at) is some(value) and is_tagged_with(image, product, at, value)
+    }
+  }
+}
+
+// Its view is known, and nothing on sale looks like it, whatever its missing tags would say.
+pub spec fn shows_nothing_sold(image: Image, product: Product) -> Bool {
+  (any view in product.views { image.tags.view == view.name }) and every combination: Combination {
+    if is_sold(product, combination) { not could_show(image, product, combination) }
+  }
+}
+
+// The tags that it has are enough to tell that a shopper can't buy what's in the picture.
+pub spec fn would_mislead(image: Image, product: Product) -> Bool {
+  image.tags.revision is some(revision) and revision != product.revision
+    or shows_nothing_sold(image, product)
 }
 
 // What the flaw says about the image is so, if it's taken as a picture of this product.
