@@ -18,7 +18,8 @@
 - Names and revisions are compared exactly, including case. Revisions have no order, so a newer one is rejected like an older one.
 - A missing tag never counts as a match. A hidden option needs no tag, and its value is ignored, even if it's no longer sold.
 - An image that's tagged with an option its product doesn't have is left out, since that option may be visible.
-- An image would mislead if it shows an unlisted product, another revision, or a visible value or combination that isn't sold. One with a missing tag, or an unknown view or option, is listed apart, to be tagged again. Only its first flaw is reported, looking at the product, the revision, the view, each visible option in the view's order, any unknown option, and last whether the combination is sold.
+- An image would mislead if it shows an unlisted product, another revision, or a visible value or combination that isn't sold. That's so even if it also lacks a tag, as long as those that it has are enough to tell. Any other with a missing tag, or an unknown view or option, is listed apart, to be tagged again.
+- One flaw is reported for an image: the first that would mislead, or else the first of all, looking at the product, the revision, the view, each visible option in the view's order, any unknown option, and last whether the combination is sold.
 - Every image that fits is in the gallery. They're in the catalog's order of views and combinations, and then in the library's order.
 - All products share one shooting list. Ties keep the catalog's order, and a shot's hidden options are those of the first sold combination that it stands for.
 - A product with nothing on sale is reported with no combinations, and needs no pictures.

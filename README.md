@@ -44,6 +44,7 @@ The proofs start from the pages once their JSON has been decoded, and end at the
 - An image in a gallery is tagged with that product and revision, and with the same view and visible options as each combination that it stands for.
 - Every image whose tags match something that's sold in that way is in the gallery, unless it's also tagged with an option that its product lacks.
 - Every other image is rejected, so none is lost, and none is both shown and rejected. The flaw that's recorded for it is true of its tags.
+- A rejected image counts as misleading exactly when it's tagged with an unlisted product or another revision, or when its view is known and nothing on sale agrees with its tags for the visible options.
 
 **The shooting list**
 - Every shot is of a combination that's sold, in a required view.
@@ -56,7 +57,7 @@ The proofs start from the pages once their JSON has been decoded, and end at the
 
 ## What's only tested
 - **Decoding the pages, and writing the reports.** Both reports are compared in full with a plain model's on random shops, including products with no options or views, and options with one value or none.
-- **Some of what the reports say,** by the same comparison: a gallery's total of gaps, which of an image's flaws is named and whether it counts as misleading, the order of views and of tied shots, and which hidden options a shot is given.
+- **Some of what the reports say,** by the same comparison: a gallery's total of gaps, which of an image's flaws is named, the order of views and of tied shots, and which hidden options a shot is given.
 - **The calls.** That each page is asked for by the right cursor, that a repeated image id is refused, and that healthy services do get a report. So are retries, the limits on a page's time and size, that redirects aren't followed, and where tokens are sent. These run against fake services, with failures on any page of either one, and with simulated faults.
 - **Size.** A script runs the built program over real HTTP on three million combinations. Nothing proves that a run ends or fits in memory. Indexes and sums that the compiler can't prove safe are checked as it runs, and would stop it with exit code 101.
 

@@ -7,12 +7,17 @@ import ./images {
 import ./looks {
   Look, Looks, has_look, has_only_sold, has_true_counts, is_grouped, is_on_sale, looks_of,
 }
+import ./partial_looks { PartialLook, is_sold_with, values_on_sale }
 import ./product { Combination, Product, has_unique_names, is_sold }
 
 pub type Gallery {
   pub readonly product: Product,
   pub readonly looks: Looks,
   pub readonly pictures: Map<Look, List<Image>> = Map(),
+
+  // The values that are sold together, for each list of options that's been asked about. It's kept
+  // because thousands of images may lack the same tag, as they do when an option is new.
+  sold_values: Map<List<Size>, Set<List<Size>>> = Map(),
 }
   claim has_unique_names(@product)
   claim has_only_sold(@product, @looks.groups)
@@ -27,6 +32,11 @@ pub type Gallery {
   claim every look, assigned in @pictures { @looks.groups.has(look) and assigned.size > 0 }
   claim every look, assigned in @pictures {
     every image in assigned { is_picture_of(image, @product, look) }
+  }
+  claim every options, on_sale in @sold_values {
+    every values: List<Size> {
+      on_sale.has(values) == is_sold_with(@product, options, values)
+    }
   }
 
 // Whatever a shopper chose, a picture that they're shown agrees with it in all that can be seen.
@@ -70,7 +80,21 @@ pub fn Gallery.new(product: Product) -> Gallery {
   Gallery { product, looks: looks_of(product) }
 }
 
-// Fails with a Flaw if the image can't stand for anything that's sold.
+fn Gallery.sells(edit self, partial: PartialLook) -> Bool {
+  proved require partial.view < @product.views.size
+  proved require every option in partial.options { @product.views[partial.view].shows.has(option) }
+  claim result == is_sold_with(@product, partial.options, partial.values)
+  claim identical(@product, old @product) and identical(@pictures, old @pictures)
+
+  if not @sold_values.has(partial.options) {
+    @sold_values[partial.options] = values_on_sale(@product, @looks, partial.view, partial.options)
+  }
+
+  @sold_values[partial.options].has(partial.values)
+}
+
+// Fails with a Flaw if the image can't stand for anything that's sold. A flaw that would mislead
+// shoppers comes before one that only needs a tag.
 pub fn Gallery.add(edit self, image: Image) {
   claim succeeds == any look: Look { stands_for(image, @product, look) }
   claim is_updated(old self, self, image)
@@ -79,7 +103,16 @@ pub fn Gallery.add(edit self, image: Image) {
     is_misleading(flaw) == would_mislead(image, @product)
   }
 
-  look = image.look(@product)
+  look = image.look(@product) catch flaw {
+    if not is_misleading(flaw)
+        and image.partial_look(@product) is some(partial)
+        and not @sells(partial) {
+      fail Flaw.unsold_combination
+    }
+
+    fail flaw
+  }
+
   prove every other: Look {
     if stands_for(image, @product, other) { other == look and @looks.groups.has(look) }
   } by {

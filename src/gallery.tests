@@ -79,3 +79,12 @@ test "an image that may show something on sale only needs its tags corrected" {
   expect flaw_in(picture("b", "close-up", [("legs", "brass")])) == :missing_tag("fabric")
   expect flaw_in(picture("c", "back", [("legs", "brass")])) == :unknown_view("back")
 }
+
+test "a whole library that lacks one tag isn't compared with each look in turn" {
+  var product = sofa()
+  product.options[0].values = List.filled_by(200, at => "fabric {at}")
+  product.options[1].values = List.filled_by(200, at => "legs {at}")
+  library = List.filled(40_000, picture("a", "front", [("fabric", "fabric 199")]))
+  rejections = assign([product], library).rejections
+  expect rejections.count(each => each.flaw is :missing_tag("legs")) == library.size
+}

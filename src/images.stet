@@ -1,6 +1,7 @@
 // A tagged image, and what its tags say that it shows.
 import json { Json }
-import ./looks { Look, is_on_sale }
+import ./looks { Look }
+import ./partial_looks { PartialLook, has_values }
 import ./product { Combination, Product, has_unique_names, is_sold }
 
 // People tag the images, so any tag may be missing. `options` has a value by its option's name.
@@ -118,9 +119,7 @@ pub spec fn has_flaw(image: Image, product: Product, flaw: Flaw) -> Bool {
       and any at, option in product.options {
         option.name == name and is_shown(image, product, at) and not option.values.has(value)
       }
-    :unsold_combination => any look: Look {
-      shows_only(image, product, look) and not is_on_sale(product, look)
-    }
+    :unsold_combination => shows_nothing_sold(image, product)
   }
 }
 
@@ -165,4 +164,31 @@ pub fn Image.look(self, product: Product) -> Look {
   }
 
   Look { view, values }
+}
+
+// What the visible options' tags say, skipping any that are missing. It's none if the view isn't
+// known, and fails if a value isn't offered.
+pub fn Image.partial_look(self, product: Product) -> PartialLook? {
+  proved require has_unique_names(product)
+  claim if fails Flaw(flaw) {
+    has_flaw(self, product, flaw) and is_misleading(flaw) and shows_nothing_sold(self, product)
+  }
+
+  claim if succeeds {
+    (result is not none) == any view in product.views { @tags.view == view.name }
+  }
+
+  claim if succeeds and result is some(partial) {
+    partial.view < product.views.size
+      and (every option in partial.options { product.views[partial.view].shows.has(option) })
+      and every combination: Combination {
+        has_values(combination, partial.options, partial.values)
+          == could_show(self, product, combination)
+      }
+  }
+
+  view = try product.views.find_where(each => @tags.view == each.name)
+  options =
+    product.views[view].shows.filter(option => @tags.options.has(product.options[option].name))
+  PartialLook { view, options, values: options.map(option => @value_of(product, option)) }
 }

@@ -45,41 +45,49 @@ fn stands_for(tags: Tags, entry: Entry, view: ViewEntry, choices: Choices) -> Bo
     and tags.options.all((name, _) => choices.has(name))
 }
 
-// Whether an image would mislead, and why, by the first of its flaws in the order of NOTES.md.
-fn first_flaw(tags: Tags, entries: [Entry]) -> (Bool, Text)? {
-  id = tags.product else return (false, "has no product tag")
+// Each of an image's flaws in the order of NOTES.md, as whether it would mislead, and why.
+fn flaws(tags: Tags, entries: [Entry]) -> List<(Bool, Text)> {
+  id = tags.product else return [(false, "has no product tag")]
   entry = entries.first_where(each => each.id == id)
-    else return (true, "shows {id}, which isn't in the catalog")
+    else return [(true, "shows {id}, which isn't in the catalog")]
 
-  revision = tags.revision else return (false, "has no revision tag")
-  if revision != entry.revision {
-    return (true, "shows revision {revision}, but {entry.revision} is on sale")
+  var found = List<(Bool, Text)>()
+  if tags.revision is none { found.push((false, "has no revision tag")) }
+  if tags.revision is some(revision) and revision != entry.revision {
+    found.push((true, "shows revision {revision}, but {entry.revision} is on sale"))
   }
 
-  view_name = tags.view else return (false, "has no view tag")
+  view_name = tags.view else return found + [(false, "has no view tag")]
   view = entry.views.first_where(each => each.name == view_name)
-    else return (false, "is tagged with the view {view_name}, which its product doesn't have")
+    else return found
+      + [(false, "is tagged with the view {view_name}, which its product doesn't have")]
 
   for name in view.shows {
-    value = tags.options.get(name) else return (false, "has no {name} tag")
+    if not tags.options.has(name) { found.push((false, "has no {name} tag")) }
+    value = tags.options.get(name) else continue
     if not entry.options.any(option => option.name == name and option.values.has(value)) {
-      return (true, "shows {name}={value}, which isn't offered")
+      found.push((true, "shows {name}={value}, which isn't offered"))
     }
   }
 
   for name, _ in tags.options {
     if entry.options.all(option => option.name != name) {
-      return (false, "is tagged with the option {name}, which its product doesn't have")
+      found.push((false, "is tagged with the option {name}, which its product doesn't have"))
     }
   }
 
-  if sold(entry).any(choices => agree(view, tags.options, choices)) { return none }
-  (true, "shows a combination that isn't sold")
+  tagged = view.shows.filter(name => tags.options.has(name))
+  if not sold(entry).any(choices => tagged.all(name => choices[name] == tags.options[name])) {
+    found.push((true, "shows a combination that isn't sold"))
+  }
+
+  found
 }
 
 fn rejected(shop: Shop) -> List<Rejected> {
   shop.library.filter_map(image => {
-    (misleading, reason) = try first_flaw(image.tags, shop.entries)
+    found = flaws(image.tags, shop.entries)
+    (misleading, reason) = try (found.first_where(flaw => flaw.0) else found.first())
     Rejected { id: image.id, url: image.url, misleading, reason }
   })
 }
@@ -323,7 +331,7 @@ test "the text report is the model's in every line" (seed: u64) {
 test "the random shops have every flaw, and plenty of usable images" {
   shops = List.filled_by(50, seed => random_shop(u64(seed)))
   found = shops.flat_map(rejected)
-  flaws: [Str] = [
+  reasons: [Str] = [
     "no product tag",
     "isn't in the catalog",
     "no revision tag",
@@ -335,7 +343,7 @@ test "the random shops have every flaw, and plenty of usable images" {
     "with the option",
     "isn't sold",
   ]
-  for flaw in flaws { expect found.any(each => each.reason.contains(flaw)) }
+  for reason in reasons { expect found.any(each => each.reason.contains(reason)) }
 
   expect shops.sum(shop => shop.library.size) - found.size > 200
 }
