@@ -20,3 +20,30 @@ test "sixty options are no trouble if the rules leave few combinations" {
   exclusions = List.filled_by(60, at => exclusion([(at, 1)]))
   expect Product { ..sofa(), options, exclusions }.sold_combinations().size == 1
 }
+
+fn numbered(name: Str, count: Size) -> Option {
+  Option { name, values: List.filled_by(count, at => "{name} {at}") }
+}
+
+test "a scheme that decides four fabrics is no trouble when it's listed last" {
+  options = ["body", "seat", "back", "pillows", "scheme"].map(name => numbered(name, 100))
+  var exclusions = List<Exclusion>()
+  for scheme in 0..100 {
+    others = Set.of(List.filled_by(100, at => Size(at)).filter(fabric => fabric != scheme))
+    for part in 0..4 {
+      conditions: List<Condition> = [
+        Condition { option: 4, values: Set.of([Size(scheme)]) },
+        Condition { option: part, values: others },
+      ]
+      exclusions.push(Exclusion { conditions })
+    }
+  }
+
+  expect Product { ..sofa(), options, exclusions }.sold_combinations().size == 100
+}
+
+test "a rule for each fabric isn't tried on every combination" {
+  options: List<Option> = [numbered("fabric", 20_000), numbered("legs", 10), numbered("size", 2)]
+  exclusions = List.filled_by(20_000, fabric => exclusion([(0, fabric), (1, fabric % 10)]))
+  expect Product { ..sofa(), options, exclusions }.sold_combinations().size == 360_000
+}
