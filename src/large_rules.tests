@@ -1,0 +1,54 @@
+// Products whose rules matter to the time that they take. Each is tried with each option in each
+// place, and has to finish within stet's limits on a test.
+import ./catalog { Entry, Rule, Selection }
+import ./product { Option }
+
+fn numbers(count: Size) -> List<Text> { List.filled_by(count, at => "{at}") }
+
+fn only(option: Str, value: Str) -> Selection { Map.of_pairs([(option, [value])]) }
+
+fn if_then(given: Selection, needed: Selection) -> Rule {
+  Map.of_pairs([("if", given), ("then", needed)])
+}
+
+fn banning(selection: Selection) -> Rule { Map.of_pairs([("never", selection)]) }
+
+fn sold_count(sizes: [(Text, Size)], take rules: List<Rule>) -> Int {
+  listed = sizes.map(((name, count)) => Option { name, values: numbers(count) })
+  first = each(0..listed.size)
+  var options = listed[first..] + listed[..first]
+  if each(false, true) { options.reverse() }
+
+  Entry { id: "sofa", revision: "A", options, rules, views: [] }.to_product()
+    .sold_combinations().size
+}
+
+const parts: List<Text> = ["body", "seat", "back", "arms", "pillows", "piping"]
+
+fn parts_and(option: Str, count: Size) -> List<(Text, Size)> {
+  parts.map(name => (name, Size(30))) + [(option, count)]
+}
+
+test "one option decides all of the others" {
+  rules =
+    numbers(30).map(value => if_then(only("scheme", value), Map.of(parts, name => (name, [value]))))
+  expect sold_count(parts_and("scheme", 30), rules) == 30
+}
+
+test "all of the others have to agree about one option" {
+  rules = parts.flat_map(
+    name => numbers(30).map(value => if_then(only(name, value), only("scheme", value)))
+  )
+  expect sold_count(parts_and("scheme", 30), rules) == 30
+}
+
+test "one option has no values, or none that's allowed" {
+  count = each(0, 3)
+  rules = numbers(count).map(value => banning(only("legs", value)))
+  expect sold_count(parts_and("legs", count), rules) == 0
+}
+
+test "each of many fabrics has a rule of its own" {
+  rules = List.filled_by(10_000, at => if_then(only("fabric", "{at}"), only("legs", "{at % 4}")))
+  expect sold_count([("fabric", 10_000), ("legs", 4), ("size", 25)], rules) == 250_000
+}
