@@ -42,6 +42,16 @@ test "all of the others have to agree about one option" {
   expect sold_count(parts_and("scheme", 30), rules) == 30
 }
 
+test "four parts have to come from one collection" {
+  covers = parts[..4]
+  rules = List.filled_by(100, at => {
+    fabrics: List<Text> = ["{2 * at}", "{2 * at + 1}"]
+    if_then(only("collection", "{at}"), Map.of(covers, name => (name, fabrics)))
+  })
+
+  expect sold_count(covers.map(name => (name, Size(200))) + [("collection", 100)], rules) == 1600
+}
+
 test "one option has no values, or none that's allowed" {
   count = each(0, 3)
   rules = numbers(count).map(value => banning(only("legs", value)))

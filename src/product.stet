@@ -1,5 +1,6 @@
 // A product, its option rules, and the combinations that those leave on sale. Options and their
 // values are referred to by position, since a product can have millions of combinations.
+import ./rule_index { RuleIndex }
 
 pub data Option { name: Text, values: List<Text> }
 
@@ -76,17 +77,80 @@ pub spec fn lists_all_sold(product: Product, list: [Combination]) -> Bool {
     }
 }
 
-fn Product.excludes(self, choices: [Size]) -> Bool {
-  claim result == breaks_a_rule(self, choices)
-
-  @exclusions.any(exclusion => exclusion.conditions.all(condition => {
-    condition.option < choices.size and condition.values.has(choices[condition.option])
-  }))
+// The combination is sold, and begins with these choices.
+spec fn continues(product: Product, start: [Size], combination: [Size]) -> Bool {
+  is_sold(product, combination)
+    and start.size <= combination.size
+    and every option, value in start { combination[option] == value }
 }
 
-// Continues each start with each value of the next option, leaving out what a rule excludes.
-fn Product.choose(self, option: Size, starts: [Combination]) -> List<Combination> {
-  proved require option < @options.size
+// The option's values that no rule forbids after these choices, in order.
+fn Product.open_values(self, rules: RuleIndex, start: [Size], option: Size) -> List<Size> {
+  proved require option < @options.size and identical(rules.exclusions, @exclusions)
+  claim result.all_distinct(value => value)
+  claim every value in result {
+    value < @options[option].values.size and not rules.is_forbidden(start, option, value)
+  }
+
+  claim every combination: Combination {
+    if continues(self, start, combination) { result.has(combination[option]) }
+  }
+
+  var open = List<Size>()
+  for value in 0..@options[option].values.size {
+    invariant every earlier in 0..value {
+      rules.is_forbidden(start, option, earlier) or open.has(earlier)
+    }
+
+    if not rules.forbids(start, option, value) { open.push(value) }
+  }
+
+  open
+}
+
+// The later options whose open values may depend on the choice for this one.
+fn Product.options_tied_to(self, option: Size) -> List<Size> {
+  claim every later in result { later < @options.size }
+
+  var tied = Set<Size>()
+  for exclusion in @exclusions {
+    named = exclusion.conditions.map(condition => condition.option)
+    if named.has(option) { tied.extend(named) }
+  }
+
+  tied.keys().filter(other => option < other < @options.size)
+}
+
+// The next option's open values, but for those that would leave one of `tied` with none.
+fn Product.next_values(self, rules: RuleIndex, start: [Size], tied: [Size]) -> List<Size> {
+  proved require start.size < @options.size and identical(rules.exclusions, @exclusions)
+  proved require every later in tied { later < @options.size }
+  claim result.all_distinct(value => value)
+  claim every value in result {
+    value < @options[start.size].values.size and not breaks_a_rule(self, start + [value])
+  }
+
+  claim every combination: Combination {
+    if continues(self, start, combination) { result.has(combination[start.size]) }
+  }
+
+  var values = @open_values(rules, start, start.size)
+  for later in tied {
+    open = @open_values(rules, start, later)
+    values.retain(value => rules.allows_any(start + [value], later, open))
+  }
+
+  values
+}
+
+// Continues each start with each value of the next option that may lead to something sold.
+fn Product.choose(
+  self,
+  rules: RuleIndex,
+  option: Size,
+  starts: [Combination],
+) -> List<Combination> {
+  proved require option < @options.size and identical(rules.exclusions, @exclusions)
   proved require every start in starts { start.size == option and is_offered(self, start) }
   proved require starts.all_distinct(start => start)
   claim result.all_distinct(choices => choices)
@@ -94,84 +158,54 @@ fn Product.choose(self, option: Size, starts: [Combination]) -> List<Combination
     choices.size == option + 1 and is_offered(self, choices) and not breaks_a_rule(self, choices)
   }
 
-  claim every start in starts {
-    every value in 0..@options[option].values.size {
-      breaks_a_rule(self, start + [value]) or result.has(start + [value])
-    }
-  }
-
   claim every combination: Combination {
     if is_sold(self, combination) and starts.has(combination[..option]) {
       result.has(combination[..option + 1])
     }
-  } by {
-    sold_start_is_continued(self, combination, option, starts, result)
   }
 
+  tied = @options_tied_to(option)
   var continued = List<Combination>()
   for at, start in starts {
-    for value in 0..@options[option].values.size {
+    invariant every combination: Combination {
+      if is_sold(self, combination) and starts[..at].has(combination[..option]) {
+        continued.has(combination[..option + 1])
+      }
+    }
+
+    values = @next_values(rules, start, tied)
+    for done, value in values {
       invariant every earlier in continued {
         earlier.size == option + 1
           and (starts[..at].has(earlier[..option])
-            or earlier[..option] == start and earlier[option] < value)
+            or earlier[..option] == start and values[..done].has(earlier[option]))
       }
 
-      choices = start + [value]
-      if not @excludes(choices) { continued.push(choices) }
+      continued.push(start + [value])
     }
   }
 
   continued
 }
 
-proof fn sold_start_is_continued(
-  product: Product,
-  combination: [Size],
-  option: Size,
-  starts: [Combination],
-  continued: [Combination],
-) {
-  require is_sold(product, combination),
-    option < combination.size,
-    starts.has(combination[..option])
-  require every start in starts {
-    every value in 0..product.options[option].values.size {
-      breaks_a_rule(product, start + [value]) or continued.has(start + [value])
-    }
-  }
-
-  claim continued.has(combination[..option + 1])
-
-  sold_has_valid_start(product, combination, option)
-
-  // The search is slow unless it's shown which start and which value to try.
-  if starts.first_where(each => each == combination[..option]) is some(start) {
-    prove identical(start + [combination[option]], combination[..option + 1])
-    prove continued.has(start + [combination[option]])
-  }
-}
-
-// Whatever is sold can be reached one choice at a time, without breaking a rule on the way.
-proof fn sold_has_valid_start(product: Product, combination: [Size], option: Size) {
-  require is_sold(product, combination), option < combination.size
-  claim combination[..option + 1] == combination[..option] + [combination[option]]
-  claim not breaks_a_rule(product, combination[..option + 1])
-}
-
-// Returns them in the catalog's order. Rules are applied after each option, so the combinations
-// that begin with an excluded choice are never built.
+// Returns them in the catalog's order. A choice is dropped as soon as it breaks a rule or leaves a
+// later option with no value, so the combinations that begin with it are never built.
 pub fn Product.sold_combinations(self) -> List<Combination> {
   claim lists_all_sold(self, result)
 
-  if @excludes([]) { return [] }
+  if @exclusions.any(exclusion => exclusion.conditions.is_empty()) { return [] }
+  rules = RuleIndex(self)
+  for option in 0..@options.size {
+    if @open_values(rules, [], option).is_empty() { return [] }
+  }
+
   var starts: List<Combination> = [[]]
   for option in 0..@options.size {
     invariant every combination: Combination {
       if is_sold(self, combination) { starts.has(combination[..option]) }
     }
 
-    starts = @choose(option, starts)
+    starts = @choose(rules, option, starts)
   }
 
   starts
