@@ -329,6 +329,15 @@ test "a page that fails up to three times is tried again, and the report is whol
   })
 }
 
+test "a page still gets four tries after many others have needed them" {
+  Peers.stock([], List.filled_by(60 * page_size, at => `{"url": "a", "id": ` + "\"{at}\"\}"))
+  for page in 0..60 {
+    Peers.spoil("media", page, FakeResponse { status: 503 }, times: 2)
+  }
+
+  with_services(() => { expect run_command("").exit_code == 0 })
+}
+
 test "a page is given up after four tries" {
   peer = each("catalog", "media")
   Peers.spoil(peer, 0, passing_failure(), times: 4)
