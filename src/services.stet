@@ -12,7 +12,9 @@ import ./product { Product }
 pub data Unreadable { reason: Text }
 
 fn client_for(url: Url, auth: web.Auth?) -> web.Client {
-  retry = web.Retry { statuses: [429, 500, 502, 503, 504], first_delay: 500ms }
+  // A budget would refuse a late page its tries. Calls are made one at a time, and the run ends at
+  // the first page that's given up on, so retries can't swamp a service.
+  retry = web.Retry { statuses: [429, 500, 502, 503, 504], first_delay: 500ms, budget: false }
   web.Client { site: web.site(url), auth, timeout: 30s, retry }
 }
 
