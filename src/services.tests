@@ -91,3 +91,17 @@ test "any other null in an image's tags is refused" {
   page = `{"items": [{"id": "a", "url": "a", "tags": ` + tags + `}]}`
   expect images_from([page]) fails Unreadable { .. }
 }
+
+test "a service that ignores the cursor isn't read for ever" {
+  // Its cursors are all different, as they are if they're signed or hold a time.
+  replies = List.filled_by(1000, at => {
+    web.reply(200, `{"items": [{"id": "a", "url": "a.jpg"}], "next": ` + "\"{at}\"\}")
+  })
+
+  var http = web.FakeHttp { replies }
+  with Http = edit http {
+    expect fetch_images(api()) fails Unreadable { reason: `the id "a" is listed twice` }
+  }
+
+  expect http.sent.size == 2
+}
