@@ -105,3 +105,47 @@ test "a service that ignores the cursor isn't read for ever" {
 
   expect http.sent.size == 2
 }
+
+type SmallId = Int where 0 <= it < 12
+
+// It can be read as a product or as an image.
+fn item_with(id: Int) -> Text {
+  `{"url": "", "revision": "A", "options": [], "rules": [], "views": [], "id": ` + "\"{id}\"\}"
+}
+
+test "pages are read up to the first that repeats an id, and no further" (
+  pages: List<List<SmallId>>,
+) {
+  var http = web.FakeHttp {}
+  for at, ids in pages {
+    items = ids.map(id => item_with(id)).join(",")
+    http.replies.push(web.reply(200, "\{\"items\": [{items}], \"next\": \"{at}\"\}"))
+  }
+
+  http.replies.push(web.reply(200, `{"items": []}`))
+  var ids_read: List<Text>? = none
+  with Http = edit http { ids_read = ids_from(each("catalog", "media")) }
+
+  var sent = List<Text>()
+  for at, ids in pages {
+    sent += ids.map(id => "{id}")
+    if Set.of(sent).size < sent.size {
+      expect ids_read is none and http.sent.size == at + 1
+      return
+    }
+  }
+
+  expect ids_read == sent
+}
+
+fn ids_from(service: Str) -> List<Text>? {
+  {
+    if service == "catalog" {
+      fetch_products(api()).map(product => product.id)
+    } else {
+      fetch_images(api()).map(image => image.id)
+    }
+  } catch _ {
+    none
+  }
+}
