@@ -112,7 +112,7 @@ pub spec fn is_valid(entry: Entry) -> Bool {
 
 // ## Reading an entry
 
-pub fn check_unique(kind: Str, names: [Text]) {
+fn check_unique(kind: Str, names: [Text]) {
   claim succeeds == names.all_distinct(name => name)
 
   var seen = Set<Text>()

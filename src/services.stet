@@ -44,7 +44,39 @@ fn fetch_page<T: Json + Owned>(api: web.Client, path: Url) -> Page<T> {
   }
 }
 
-fn fetch_all<T: Json + Owned>(api: web.Client, collection: Str) -> List<T> {
+trait Identified { identity(self) -> Text }
+
+catalog.Entry is Identified {
+  fn identity(self) -> Text { @id }
+}
+
+Image is Identified {
+  fn identity(self) -> Text { @id }
+}
+
+// Two items with one id may disagree, or mean that the list shifted or the cursor was ignored.
+fn append_new<T: Owned + Identified>(edit items: List<T>, edit ids: Set<Text>, take more: List<T>) {
+  proved require items.all_distinct(item => item.identity())
+  proved require every item in items { ids.has(item.identity()) }
+  claim if succeeds {
+    identical(items, old items + old more)
+      and items.all_distinct(item => item.identity())
+      and every item in items { ids.has(item.identity()) }
+  }
+
+  for item in take more {
+    id = item.identity()
+    if not ids.add(id) {
+      fail Unreadable { reason: "the id {json.quote(id)} is listed twice" }
+    }
+
+    items.push(item)
+  }
+}
+
+fn fetch_all<T: Json + Owned + Identified>(api: web.Client, collection: Str) -> List<T> {
+  claim if succeeds { result.all_distinct(item => item.identity()) }
+
   // It reads on to a page that says it's the last, and every item of every page is in the result.
   claim if succeeds { fetch_page<T> never failed }
   claim if succeeds {
@@ -58,19 +90,17 @@ fn fetch_all<T: Json + Owned>(api: web.Client, collection: Str) -> List<T> {
   }
 
   var page = fetch_page<T>(api, "/{collection}")
-  var items = List<T>(), cursors = Set<Text>()
+  var items = List<T>(), ids = Set<Text>(), cursors = Set<Text>()
   loop {
-    items.append(take page.items)
+    invariant items.all_distinct(item => item.identity())
+    invariant every item in items { ids.has(item.identity()) }
+
+    append_new(edit items, edit ids, take page.items)
     cursor = take page.next else return items
     if cursor.is_empty() { return items }
     if not cursors.add(cursor) { fail Unreadable { reason: "its pages go round in a circle" } }
     page = fetch_page<T>(api, "/{collection}?cursor={cursor}")
   }
-}
-
-// Two items with one id may disagree, or mean that the list shifted between pages.
-fn check_ids(ids: [Text]) {
-  catalog.check_unique("id", ids) catch e { fail Unreadable { reason: e.reason } }
 }
 
 pub fn fetch_products(api: web.Client) -> List<Product> {
@@ -83,14 +113,9 @@ pub fn fetch_products(api: web.Client) -> List<Product> {
   }
 
   entries = fetch_all<catalog.Entry>(api, "products")
-  check_ids(entries.map(entry => entry.id))
   entries.map(entry => entry.to_product() catch e {
     fail Unreadable { reason: "product {json.quote(entry.id)}: {e.reason}" }
   })
 }
 
-pub fn fetch_images(api: web.Client) -> List<Image> {
-  library = fetch_all<Image>(api, "images")
-  check_ids(library.map(image => image.id))
-  library
-}
+pub fn fetch_images(api: web.Client) -> List<Image> { fetch_all<Image>(api, "images") }
