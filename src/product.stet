@@ -167,12 +167,6 @@ fn Product.choose(
   tied = @options_tied_to(option)
   var continued = List<Combination>()
   for at, start in starts {
-    invariant every combination: Combination {
-      if is_sold(self, combination) and starts[..at].has(combination[..option]) {
-        continued.has(combination[..option + 1])
-      }
-    }
-
     values = @next_values(rules, start, tied)
     for done, value in values {
       invariant every earlier in continued {

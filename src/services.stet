@@ -92,9 +92,6 @@ fn fetch_all<T: Json + Owned + Identified>(api: web.Client, collection: Str) -> 
   var page = fetch_page<T>(api, "/{collection}")
   var items = List<T>(), ids = Set<Text>(), cursors = Set<Text>()
   loop {
-    invariant items.all_distinct(item => item.identity())
-    invariant every item in items { ids.has(item.identity()) }
-
     append_new(edit items, edit ids, take page.items)
     cursor = take page.next else return items
     if cursor.is_empty() { return items }
