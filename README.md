@@ -17,7 +17,7 @@ The first run prints [demo/report.txt](demo/report.txt). The second prints the s
 
 If a service needs a bearer token, set CATALOG_TOKEN or MEDIA_TOKEN.
 
-The exit code is 0 after a report, even one with gaps. It's 1 if a service can't be read or its data is invalid, 2 for a wrong option or setting, and 3 if the output couldn't be written.
+The exit code is 0 after a report, even one with gaps. It's 1 if a service can't be read or its data is invalid, 2 for a wrong option or setting, and 3 if the output couldn't be written. A pipe that's closed early, as by `head`, ends it with 141.
 
 ## The services
 Both send pages of the form `{"items": […], "next": "abc"}`. The next page is fetched with `?cursor=abc`, until `next` is missing, null or empty.
@@ -53,15 +53,18 @@ The proofs start from the pages once their JSON has been decoded, and end at the
 - A shot's count of gaps is the number of sold combinations that it stands for, and the shots are in descending order of that. The counts of combinations for a product and for a picture are right too.
 
 **The services**
-- A report is only printed after each service has sent a page that says it's the last, with no page given up on. It's worked out from every item of every page that was read.
+- A report is only printed after each service has sent a page with no `next` cursor, with no page given up on. It's worked out from every item of every page that was read.
+- No two products or images in a report have the same id.
 
 ## What's only tested
 - **Decoding the pages, and writing the reports.** Both reports are compared in full with a plain model's on random shops, including products with no options or views, and options with one value or none.
 - **Some of what the reports say,** by the same comparison: a gallery's total of gaps, which of an image's flaws is named, the order of views and of tied shots, and which hidden options a shot is given.
-- **The calls.** That each page is asked for by the right cursor, that a repeated image id is refused, and that healthy services do get a report. So are retries, the limits on a page's time and size, that redirects aren't followed, and where tokens are sent. These run against fake services, with failures on any page of either one, and with simulated faults.
-- **Size.** A script runs the built program over real HTTP on three million combinations. Nothing proves that a run ends or fits in memory. Indexes and sums that the compiler can't prove safe are checked as it runs, and would stop it with exit code 101.
+- **The calls.** That each page is asked for from the right service by the right cursor, that reading stops at a repeated id, and that healthy services do get a report. So are retries, the limits on a page's time and size, that redirects aren't followed, and where tokens are sent. These run against fake services, with failures on any page of either one, and with simulated faults.
+- **Size.** A script runs the built program over real HTTP on three million combinations, and products with many rules are tried with their options in several orders. Nothing proves that a run ends or fits in memory. Indexes and sums that the compiler can't prove safe are checked as it runs, and would stop it with exit code 101.
 
 Nothing can check that an image's tags are true to the picture, or that the catalog is right about what a view shows.
 
 ## Size
-One product's sold combinations are all in memory at once. A product with 10 million took 4 s and 750 MB, and one with 40 million took 14 s and 3 GB.
+One product's sold combinations are all in memory at once. A product with 10 million took 2 s and 900 MB, and one with 40 million took 8 s and 3.5 GB. Each different picture that a view could need is kept too, for all products: 10 million of those took 15 s and 4 GB.
+
+Combinations are built an option at a time, in the catalog's order, looking one rule ahead. So a product with few on sale can still take minutes and gigabytes, if its first options limit each other only through a chain of later ones. To avoid that, list the options that decide others first.
