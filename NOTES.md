@@ -1,10 +1,7 @@
 # Notes
 
 ## Open questions
-- SPEC.md doesn't give the API of either service. README.md has the ones that were assumed. Do the real ones match? Check paging first: a page with no `next` is taken as the last, so a service that calls it `next_cursor` gets a report on its first page alone, with no warning. The alternative is to require `next` on every page.
-- How many combinations has the largest product? Each is built in memory, even where it differs only in hidden options, so 1,000 fabrics, 10 legs and 16 hidden yes-or-no extras would need over 50 GB. Counting them without building them would lift that limit, and is a redesign. README.md has the sizes that work.
-- Who knows what a picture shows? It's taken that the catalog lists each product's views and the options visible in each, and that a picture is of exactly one view. So a close-up that happens to catch a leg is still taken to hide the legs.
-- The shooting list has to be short, and also to complete every gallery. Where those conflict, it's complete: it's never cut off, and the most useful pictures come first.
+- A page with no `next` is taken as the last, so a service that calls it `next_cursor` gets a report on its first page alone, with no warning. The alternative is to require `next` on every page.
 - Does the media library write null for a tag that isn't set? A null product, revision or view is taken as missing. But a null `tags`, `options` or option value fails the whole run, as any malformed page does, and so does a revision that's a number. A blank tag is taken as a name, so its image can be called misleading. The alternative is to take nulls and blanks as missing tags.
 - Should a run have a limit on its pages or its time? It has none, so a service that keeps sending new cursors, and never repeats an id, is read for ever.
 
@@ -23,7 +20,8 @@
 - An image would mislead if it shows an unlisted product, another revision, or a visible value or combination that isn't sold. That's so even if it also lacks a tag, as long as those that it has are enough to tell. Any other with a missing tag, or an unknown view or option, is listed apart, to be tagged again.
 - One flaw is reported for an image: the first that would mislead, or else the first of all, looking at the product, the revision, the view, each visible option in the view's order, any unknown option, and last whether the combination is sold.
 - Every image that fits is in the gallery. They're in the catalog's order of views and combinations, and then in the library's order.
-- All products share one shooting list. Ties keep the catalog's order, and a shot's hidden options are those of the first sold combination that it stands for.
+- The catalog says what each view shows, and a picture is of one view. So a close-up that happens to catch a leg is still taken to hide the legs.
+- All products share one shooting list, which is never cut off. Ties keep the catalog's order, and a shot's hidden options are those of the first sold combination that it stands for.
 - A product with nothing on sale is reported with no combinations, and needs no pictures.
 - The whole run fails if an id or a name is repeated, if a rule or a view names something that its product lacks, or if a rule has an unknown part, or one that names no option. A repeated id ends it at that page. Other unknown JSON fields are ignored.
 - A rule may list no values for an option, and then no combination fits that part.

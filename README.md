@@ -65,6 +65,6 @@ The proofs start from the pages once their JSON has been decoded, and end at the
 Nothing can check that an image's tags are true to the picture, or that the catalog is right about what a view shows.
 
 ## Size
-One product's sold combinations are all in memory at once. A product with 10 million took 2 s and 900 MB, and one with 40 million took 8 s and 3.5 GB. Each different picture that a view could need is kept too, for all products: 10 million of those took 15 s and 4 GB.
+The program is meant for at most 10 million combinations in a product, though it doesn't refuse more. One product's sold combinations are all in memory at once. A product with 10 million took 2 s and 900 MB, and one with 40 million took 8 s and 3.5 GB. Each different picture that a view could need is kept too, for all products: 10 million of those took 15 s and 4 GB.
 
 Combinations are built an option at a time, in the catalog's order, looking one rule ahead. So a product with few on sale can still take minutes and gigabytes, if its first options limit each other only through a chain of later ones. To avoid that, list the options that decide others first.
