@@ -38,7 +38,7 @@ The proofs start from the pages once their JSON has been decoded, and end at the
 
 **The catalog**
 - A combination is taken as sold exactly when the table above says so, and a view shows exactly the options that it names.
-- A product's entry is refused exactly when it repeats a name, names something that it lacks, or has a malformed rule.
+- A product's entry is refused exactly when it has an empty id, revision, view name or option value, repeats a name, names something that it lacks, or has a malformed rule.
 
 **The images**
 - An image in a gallery is tagged with that product and revision, and with the same view and visible options as each combination that it stands for.

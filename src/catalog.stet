@@ -103,14 +103,34 @@ spec fn is_valid_view(options: [Option], view: ViewEntry) -> Bool {
   }
 }
 
+// An empty tag is a missing one, so no picture could be tagged with an empty name.
+spec fn can_be_tagged(entry: Entry) -> Bool {
+  entry.id != ""
+    and entry.revision != ""
+    and (every view in entry.views { view.name != "" })
+    and every option in entry.options { not option.values.has("") }
+}
+
 pub spec fn is_valid(entry: Entry) -> Bool {
-  has_unique_options(entry.options)
+  can_be_tagged(entry)
+    and has_unique_options(entry.options)
     and entry.views.all_distinct(view => view.name)
     and (every rule in entry.rules { is_valid_rule(entry.options, rule) })
     and every view in entry.views { is_valid_view(entry.options, view) }
 }
 
 // ## Reading an entry
+
+fn Entry.check_no_empty_name(self) {
+  claim succeeds == can_be_tagged(self)
+
+  if @id.is_empty() { fail Invalid { reason: "its id is empty" } }
+  if @revision.is_empty() { fail Invalid { reason: "its revision is empty" } }
+  if @views.any(view => view.name.is_empty()) { fail Invalid { reason: "a view's name is empty" } }
+  for option in @options {
+    if option.values.has("") { fail Invalid { reason: "{option.name} has an empty value" } }
+  }
+}
 
 fn check_unique(kind: Str, names: [Text]) {
   claim succeeds == names.all_distinct(name => name)
@@ -276,6 +296,7 @@ pub fn Entry.to_product(self) -> Product {
   claim succeeds == is_valid(self)
   claim if succeeds { describes(self, result) and has_unique_names(result) }
 
+  @check_no_empty_name()
   check_unique("option", @options.map(option => option.name))
   check_unique("view", @views.map(view => view.name))
   for option in @options { check_unique("{option.name} value", option.values) }

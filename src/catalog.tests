@@ -52,6 +52,20 @@ test refusal {
   `["legs",`, `["fabric",` => `view "front": the option "fabric" is listed twice`
 }
 
+test "a name that goes in a tag can't be empty, but may be a space" {
+  (name, reason) = each(
+    (`"chair"`, "its id is empty"),
+    (`"A"`, "its revision is empty"),
+    (`"room"`, "a view's name is empty"),
+    (`"high"`, "arms has an empty value"),
+  )
+  expect refusal(name, `""`) == reason and refusal(name, `" "`) == "accepted"
+}
+
+test "an option's own name may be empty, since a tag can still have it" {
+  expect refusal(`"arms"`, `""`) == "accepted"
+}
+
 fn rule_refusal(rule: Str) -> Text { refusal("RULES", rule) }
 
 test rule_refusal {

@@ -244,6 +244,16 @@ test "a product that comes again on a later page is refused" {
   })
 }
 
+test "a catalog with an empty value is refused, and the product is named" {
+  products = items_of(demo_products).map(sofa => sofa.replace(`"oak","steel"`, `"oak","steel",""`))
+  Peers.stock(products, items_of(demo_images))
+  with_services(() => {
+    reason = `product "harbor-sofa": legs has an empty value`
+    stderr = "missing-photos: can't read the catalog: {reason}\n"
+    expect run_command("") == CommandResult { exit_code: 1, stderr }
+  })
+}
+
 test "a catalog without its rules isn't taken to sell everything" {
   Peers.stock([`{"id": "stool", "revision": "A", "options": [], "views": []}`], [])
   with_services(() => {
