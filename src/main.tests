@@ -313,6 +313,69 @@ test "an unknown option is refused before any call" {
   })
 }
 
+// ## Tags that aren't set
+
+const velvet_close_up = `{"product": "harbor-sofa", "revision": "B", "view": "close-up", `
+  + `"options": {"fabric": "velvet"}}`
+
+// Runs the demo with one more image. It's a close-up in velvet, but for one change to its tags.
+fn run_with_img_11(from: Str, to: Str) -> CommandResult {
+  tags = velvet_close_up.replace(from, to)
+  image = `{"id": "img-11", "url": "11.jpg", "tags": ` + tags + `}`
+  Peers.stock(items_of(demo_products), items_of(demo_images) + [image])
+  run_command("")
+}
+
+test "a hidden or unknown option that's null or empty doesn't keep an image out" {
+  with_services(() => {
+    outcome = run_with_img_11(`"velvet"`, `"velvet", "legs": null, "piping": ""`)
+    expect outcome.exit_code == 0
+    expect outcome.stdout.contains("close-up (fabric=velvet), for 2 combinations\n    img-11 ")
+    expect outcome.stdout.contains("Shooting list: 7 pictures to fill 12 gaps\n")
+  })
+}
+
+test "an image with a null or empty tag only needs to be tagged" {
+  (from, to, missing) = each(
+    (velvet_close_up, `null`, "product"),
+    (`"harbor-sofa"`, `""`, "product"),
+    (`"B"`, `""`, "revision"),
+    (`"close-up"`, `""`, "view"),
+    (`{"fabric": "velvet"}`, `null`, "fabric"),
+    (`"velvet"`, `""`, "fabric"),
+  )
+  stdout = demo_report.replace(
+    "1 image\n  img-9 has no legs tag\n",
+    "2 images\n  img-9 has no legs tag\n  img-11 has no {missing} tag\n",
+  )
+  with_services(() => { expect run_with_img_11(from, to) == CommandResult { stdout } })
+}
+
+fn demo_report_misled_by(reason: Str) -> Text {
+  demo_report
+    .replace("shoppers: 4 images", "shoppers: 5 images")
+    .replace("isn't in the catalog\n", "isn't in the catalog\n  img-11 {reason}\n")
+}
+
+test "null and empty tags don't hide that an image would mislead" {
+  on_brass = `"front", "options": {"fabric": "", "legs": "brass", "layout": null}`
+  with_services(() => {
+    expect run_with_img_11(`"close-up", "options": {"fabric": "velvet"}`, on_brass)
+      == CommandResult { stdout: demo_report_misled_by("shows legs=brass, which isn't offered") }
+  })
+}
+
+test "a space is still a name" {
+  (from, reason) = each(
+    (`"harbor-sofa"`, "shows  , which isn't in the catalog"),
+    (`"B"`, "shows revision  , but B is on sale"),
+    (`"velvet"`, "shows fabric= , which isn't offered"),
+  )
+  with_services(() => {
+    expect run_with_img_11(from, `" "`) == CommandResult { stdout: demo_report_misled_by(reason) }
+  })
+}
+
 // ## Retries and redirects
 
 // The last two are a dropped connection, and a page that comes too late to be used.
