@@ -14,6 +14,13 @@ pub data Tags {
 
 pub data Image is Json { id: Text, url: Text, tags: Tags = Tags {} }
 
+pub spec fn has_no_empty_tag(image: Image) -> Bool {
+  image.tags.product != ""
+    and image.tags.revision != ""
+    and image.tags.view != ""
+    and every _, value in image.tags.options { value != "" }
+}
+
 // Why an image is in no gallery.
 pub type Flaw =
   | missing_tag(Text)

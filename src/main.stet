@@ -7,7 +7,7 @@ import system
 import tasks
 import ./catalog { Entry }
 import ./gallery { Assignment, are_rejections_of, assign }
-import ./images { Image }
+import ./images { Image, has_no_empty_tag }
 import ./json_report
 import ./rules { is_report_on }
 import ./services
@@ -41,6 +41,11 @@ claim before print_report(assignment, shots, _) {
         )
     }
   }
+}
+
+// No image is matched or rejected for a tag that's empty.
+claim before assign(_, library) {
+  every image in library { has_no_empty_tag(image) }
 }
 
 claim never uses Stdout except [print_report, cli.read, cli.report]

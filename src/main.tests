@@ -1,5 +1,6 @@
 // These tests run the real main against fakes of the two services.
 import json
+import random
 import server/scenarios {
   CommandResult, FakeResponse, PeerRequest, Peers, peer_address, run_command, set_peer,
 }
@@ -7,7 +8,7 @@ import ./catalog { Entry, ViewEntry }
 import ./images { Image, Tags }
 import ./model { expected_text }
 import ./product { Option }
-import ./random_shops { Shop, random_shop }
+import ./random_shops { Shop, random_shop, with_unset_tags }
 
 with scenarios
 
@@ -314,6 +315,18 @@ test "an unknown option is refused before any call" {
 }
 
 // ## Tags that aren't set
+
+test "a tag that's absent, null or empty gives the same report" (seed: u64, spelling: u64) {
+  shop = random_shop(seed)
+  var rng = random.new(spelling)
+  Peers.stock(
+    shop.entries.map(entry => json.encode(entry)),
+    shop.library.map(image => with_unset_tags(image, edit rng)),
+  )
+  with_services(() => {
+    expect run_command("") == CommandResult { stdout: expected_text(shop) }
+  })
+}
 
 const velvet_close_up = `{"product": "harbor-sofa", "revision": "B", "view": "close-up", `
   + `"options": {"fabric": "velvet"}}`

@@ -1,4 +1,5 @@
 // Small random shops of every shape, to compare the program with the model.
+import json
 import random { Rng }
 import ./catalog { Entry, Rule, Selection, ViewEntry }
 import ./images { Image, Tags }
@@ -51,13 +52,14 @@ fn random_entry(id: Str, edit rng: Rng) -> Entry {
   Entry { id, revision: if rng.below(2) == 0 { "A" } else { "B" }, options, rules, views }
 }
 
-// Now and then a tag is missing, is out of date, or differs from a right one only in its case.
+// Now and then a tag is missing, out of date or a space, or differs from a right one in its case.
 fn random_tag(right: [Text], edit rng: Rng) -> Text? {
   usual = rng.choice(right) else "old"
-  match rng.below(24) {
+  match rng.below(32) {
     0 => none
     1 => "old"
     2 => if usual == usual.lower_ascii() { usual.upper_ascii() } else { usual.lower_ascii() }
+    3 => " "
     else => usual
   }
 }
@@ -79,6 +81,8 @@ fn random_image(id: Str, subject: Entry, edit rng: Rng) -> Image {
   }
 
   if rng.below(24) == 0 { tags.options["piping"] = "a" }
+  if rng.below(48) == 0 { tags.options = Map() }
+  if rng.below(48) == 0 { tags = Tags {} }
   Image { id, url: "{id}.jpg", tags }
 }
 
@@ -91,6 +95,40 @@ pub fn random_shop(seed: u64) -> Shop {
   })
 
   Shop { entries, library }
+}
+
+// An object's member as JSON. With no value it's left out, or is written as one of `unset`.
+fn member(name: Str, value: Text?, unset: [Text], edit rng: Rng) -> List<Text> {
+  if value is none and rng.below(unset.size + 1) == 0 { return [] }
+  ["{json.quote(name)}: {value else unset[rng.below(unset.size)]}"]
+}
+
+fn tag_member(name: Str, value: Text?, edit rng: Rng) -> List<Text> {
+  member(name, value.map(text => json.quote(text)), [`null`, `""`], edit rng)
+}
+
+fn object_member(name: Str, members: [Text], is_unset: Bool, edit rng: Rng) -> List<Text> {
+  object = "\{{members.join(", ")}\}"
+  member(name, if is_unset { none } else { object }, [`null`, object], edit rng)
+}
+
+// The image as JSON, in which each tag that it lacks is absent, null or empty, at random.
+pub fn with_unset_tags(image: Image, edit rng: Rng) -> Text {
+  tags = image.tags
+  var names = tags.options.keys()
+  for name in option_names + ["piping"] {
+    if not names.has(name) { names.insert(rng.below(names.size + 1), name) }
+  }
+
+  options = names.flat_map(name => tag_member(name, tags.options.get(name), edit rng))
+  members = tag_member("product", tags.product, edit rng)
+    + tag_member("revision", tags.revision, edit rng)
+    + tag_member("view", tags.view, edit rng)
+    + object_member("options", options, tags.options.is_empty(), edit rng)
+  fields = tag_member("id", image.id, edit rng)
+    + tag_member("url", image.url, edit rng)
+    + object_member("tags", members, tags == Tags {}, edit rng)
+  "\{{fields.join(", ")}\}"
 }
 
 test "the shops come in the odd shapes too" {
