@@ -2,7 +2,6 @@
 
 ## Open questions
 - A page with no `next` is taken as the last, so a service that calls it `next_cursor` gets a report on its first page alone, with no warning. The alternative is to require `next` on every page.
-- Does the media library write null for a tag that isn't set? A null product, revision or view is taken as missing. But a null `tags`, `options` or option value fails the whole run, as any malformed page does, and so does a revision that's a number. A blank tag is taken as a name, so its image can be called misleading. The alternative is to take nulls and blanks as missing tags.
 - Should a run have a limit on its pages or its time? It has none, so a service that keeps sending new cursors, and never repeats an id, is read for ever.
 
 ## Rules that must always hold
@@ -12,10 +11,11 @@
 4. The studio is never asked for a picture that we already have, or for the same picture twice.
 5. The pictures that fill the most gaps come first.
 6. If either service can't be read in full, I get an error, and never a report on part of the data.
+7. A tag that's absent, null or empty gives the same report, and never counts as a match.
 
 ## Other rules
 - Names and revisions are compared exactly, including case. Revisions have no order, so a newer one is rejected like an older one.
-- A missing tag never counts as a match. A hidden option needs no tag, and its value is ignored, even if it's no longer sold.
+- A hidden option needs no tag, and its value is ignored, even if it's no longer sold.
 - An image that's tagged with an option its product doesn't have is left out, since that option may be visible.
 - An image would mislead if it shows an unlisted product, another revision, or a visible value or combination that isn't sold. That's so even if it also lacks a tag, as long as those that it has are enough to tell. Any other with a missing tag, or an unknown view or option, is listed apart, to be tagged again.
 - One flaw is reported for an image: the first that would mislead, or else the first of all, looking at the product, the revision, the view, each visible option in the view's order, any unknown option, and last whether the combination is sold.
@@ -23,7 +23,7 @@
 - The catalog says what each view shows, and a picture is of one view. So a close-up that happens to catch a leg is still taken to hide the legs.
 - All products share one shooting list, which is never cut off. Ties keep the catalog's order, and a shot's hidden options are those of the first sold combination that it stands for.
 - A product with nothing on sale is reported with no combinations, and needs no pictures.
-- The whole run fails if an id or a name is repeated, if a rule or a view names something that its product lacks, or if a rule has an unknown part, or one that names no option. A repeated id ends it at that page. Other unknown JSON fields are ignored.
+- The whole run fails if an id or a name is repeated, if a rule or a view names something that its product lacks, or if a rule has an unknown part, or one that names no option. A repeated id ends it at that page. A tag that's given twice counts as a repeated name, even if one of the two is null or empty. Other unknown JSON fields are ignored.
 - So that every shot can be tagged, the run also fails if a product's id, its revision, a view's name or an option's value is empty. The error names the product. An option's own name may be empty.
 - A rule may list no values for an option, and then no combination fits that part.
 - A page may be up to 16 MiB. It's tried up to four times, for 30 s each, after a lost call or a 429, 500, 502, 503 or 504, however many other pages needed that. Redirects aren't followed.

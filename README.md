@@ -33,6 +33,8 @@ A combination fits `{"fabric": ["linen", "velvet"], "legs": ["oak"]}` if it has 
 
 **`GET $MEDIA_URL/images`** lists images as in [demo/images](demo/images), tagged with a `product`, a `revision`, a `view` and `options`. The tags are trusted, and the pictures themselves are never fetched.
 
+A tag that's null or the empty text is treated as if it were absent, even for an option that the product doesn't have. So are a null `tags` and a null `options`. Any other text is a name, even a space.
+
 ## What's proved
 The proofs start from the pages once their JSON has been decoded, and end at the galleries, rejections and shots that are handed over for printing. They hold for any catalog and library. [src/rules.stet](src/rules.stet) states the main ones, and src/main.stet ties them to what's printed.
 
@@ -41,6 +43,7 @@ The proofs start from the pages once their JSON has been decoded, and end at the
 - A product's entry is refused exactly when it has an empty id, revision, view name or option value, repeats a name, names something that it lacks, or has a malformed rule.
 
 **The images**
+- A tag is taken as missing exactly when it's absent, null or empty, and otherwise as the text that was sent. No image is matched or rejected for an empty tag's value.
 - An image in a gallery is tagged with that product and revision, and with the same view and visible options as each combination that it stands for.
 - Every image whose tags match something that's sold in that way is in the gallery, unless it's also tagged with an option that its product lacks.
 - Every other image is rejected, so none is lost, and none is both shown and rejected. The flaw that's recorded for it is true of its tags.

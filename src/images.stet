@@ -1,5 +1,4 @@
 // A tagged image, and what its tags say that it shows.
-import json { Json }
 import ./looks { Look }
 import ./partial_looks { PartialLook, has_values }
 import ./product { Combination, Product, has_unique_names, is_sold }
@@ -12,7 +11,7 @@ pub data Tags {
   options: Map<Text, Text> = Map(),
 }
 
-pub data Image is Json { id: Text, url: Text, tags: Tags = Tags {} }
+pub data Image { id: Text, url: Text, tags: Tags = Tags {} }
 
 pub spec fn has_no_empty_tag(image: Image) -> Bool {
   image.tags.product != ""

@@ -7,8 +7,9 @@ import system
 import tasks
 import ./catalog { Entry }
 import ./gallery { Assignment, are_rejections_of, assign }
-import ./images { Image, has_no_empty_tag }
+import ./images { has_no_empty_tag }
 import ./json_report
+import ./media
 import ./rules { is_report_on }
 import ./services
 import ./shooting { Shot, shooting_list }
@@ -32,8 +33,11 @@ data Failure { cause: Cause, message: Text }
 // sent.
 claim before print_report(assignment, shots, _) {
   any services.fetch_all<Entry>(_, _) returned entries {
-    any services.fetch_all<Image>(_, _) returned library {
-      is_report_on(entries, library, assignment.galleries, shots)
+    any services.fetch_images(_) returned library {
+      (any services.fetch_all<media.Entry>(_, _) returned sent {
+        media.describes_all(sent, library)
+      })
+        and is_report_on(entries, library, assignment.galleries, shots)
         and are_rejections_of(
           assignment.rejections,
           assignment.galleries.map(gallery => gallery.product),

@@ -68,10 +68,12 @@ fn Services.stock(edit self, take products: List<Text>, take images: List<Text>)
   @images = images
 }
 
-fn Services.stock_shop(edit self, shop: Shop) {
+// `spelling` chooses how each missing tag is written.
+fn Services.stock_shop(edit self, shop: Shop, spelling: u64 = 0) {
+  var rng = random.new(spelling)
   @stock(
     shop.entries.map(entry => json.encode(entry)),
-    shop.library.map(image => json.encode(image)),
+    shop.library.map(image => with_unset_tags(image, edit rng)),
   )
 }
 
@@ -318,11 +320,7 @@ test "an unknown option is refused before any call" {
 
 test "a tag that's absent, null or empty gives the same report" (seed: u64, spelling: u64) {
   shop = random_shop(seed)
-  var rng = random.new(spelling)
-  Peers.stock(
-    shop.entries.map(entry => json.encode(entry)),
-    shop.library.map(image => with_unset_tags(image, edit rng)),
-  )
+  Peers.stock_shop(shop, spelling)
   with_services(() => {
     expect run_command("") == CommandResult { stdout: expected_text(shop) }
   })

@@ -6,6 +6,7 @@ import web
 import ./catalog
 import ./gallery { is_unambiguous }
 import ./images { Image }
+import ./media
 import ./product { Product }
 
 // A service couldn't be read in full, or what it sent makes no sense.
@@ -50,7 +51,7 @@ catalog.Entry is Identified {
   fn identity(self) -> Text { @id }
 }
 
-Image is Identified {
+media.Entry is Identified {
   fn identity(self) -> Text { @id }
 }
 
@@ -115,4 +116,10 @@ pub fn fetch_products(api: web.Client) -> List<Product> {
   })
 }
 
-pub fn fetch_images(api: web.Client) -> List<Image> { fetch_all<Image>(api, "images") }
+pub fn fetch_images(api: web.Client) -> List<Image> {
+  claim if succeeds {
+    any fetch_all<media.Entry>(_, _) returned entries { media.describes_all(entries, result) }
+  }
+
+  fetch_all<media.Entry>(api, "images").map(entry => entry.to_image())
+}

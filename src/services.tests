@@ -41,7 +41,8 @@ test "a damaged page isn't taken for an empty one" {
 }
 
 test "an image with two values for one option is refused" {
-  page = `{"items": [{"id": "a", "url": "a", "tags": {"options": {"legs": "oak", "legs": "ash"}}}]}`
+  options = each(`{"legs": "oak", "legs": "ash"}`, `{"legs": "oak", "legs": null}`)
+  page = `{"items": [{"id": "a", "url": "a", "tags": {"options": ` + options + `}}]}`
   expect images_from([page]) fails Unreadable { .. }
 }
 
@@ -86,10 +87,10 @@ test "a null product, revision or view is a missing tag" {
     == [Image { id: "a", url: "a" }]
 }
 
-test "any other null in an image's tags is refused" {
+test "so are null tags, null options and a null value" {
   tags = each(`null`, `{"options": null}`, `{"options": {"legs": null}}`)
   page = `{"items": [{"id": "a", "url": "a", "tags": ` + tags + `}]}`
-  expect images_from([page]) fails Unreadable { .. }
+  expect images_from([page]) == [Image { id: "a", url: "a" }]
 }
 
 test "a service that ignores the cursor isn't read for ever" {
