@@ -387,6 +387,15 @@ test "a space is still a name" {
   })
 }
 
+test "a tag of another type fails the run, and the error has the image's id" {
+  (from, to) = each((`"B"`, `2`), (`"velvet"`, `["velvet", "linen"]`))
+  with_services(() => {
+    outcome = run_with_img_11(from, to)
+    expect outcome.exit_code == 1 and outcome.stdout == ""
+    expect outcome.stderr.contains("img-11")
+  })
+}
+
 // ## Retries and redirects
 
 // The last two are a dropped connection, and a page that comes too late to be used.
