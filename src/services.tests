@@ -150,3 +150,58 @@ fn ids_from(service: Str) -> List<Text>? {
     none
   }
 }
+
+// ## Finding the item at fault
+
+fn refusal_from(service: Str, page: Str) -> Text {
+  var http = web.FakeHttp { replies: [web.reply(200, page)] }
+  with Http = edit http {
+    {
+      if service == "catalog" { _ = fetch_products(api()) } else { _ = fetch_images(api()) }
+    } catch Unreadable { reason } {
+      return reason
+    }
+  }
+
+  "accepted"
+}
+
+test "the item with a value of the wrong type is named, wherever it is, and no other" (
+  before: SmallId,
+  after: SmallId,
+  is_id_first: Bool,
+) {
+  (service, member) = each(
+    ("media", `"tags": WRONG`),
+    ("media", `"tags": {"product": WRONG}`),
+    ("media", `"tags": {"revision": WRONG}`),
+    ("media", `"tags": {"view": WRONG}`),
+    ("media", `"tags": {"options": WRONG}`),
+    ("media", `"tags": {"options": {"items[0]": WRONG}}`),
+    ("catalog", `"revision": WRONG`),
+    ("catalog", `"options": [{"name": "legs", "values": [WRONG]}]`),
+  )
+  wrong = `"url": "", ` + member.replace("WRONG", each(`2`, `false`, `["oak"]`))
+  var items = List.filled_by(before + after, at => item_with(at))
+  items.insert(
+    before,
+    if is_id_first { `{"id": "bad", ` + wrong + `}` } else { `{` + wrong + `, "id": "bad"}` },
+  )
+
+  reason = refusal_from(service, `{"items": [` + items.join(",") + `], "next": null}`)
+  expect reason.starts_with("\"items[{before}].")
+    and reason.ends_with(`, in the item with the id "bad"`)
+}
+
+test "an item is named even if its page repeats a name" {
+  page =
+    `{"items": [{"id": "a", "url": "", "tags": {"view": "top", "view": "side"}}], "next": null}`
+  expect refusal_from("media", page)
+    == `"items[0].tags.view": appears twice, in the item with the id "a"`
+}
+
+test "an item with no id is only given by its place" {
+  item = each(`{"tags": {"view": 2}}`, `{"tags": {"view": 2}, "id": null}`)
+  expect refusal_from("media", `{"items": [` + item_with(1) + `, ` + item + `], "next": null}`)
+    == `"items[1].tags.view": must be a string`
+}
