@@ -25,6 +25,7 @@
 - A product with nothing on sale is reported with no combinations, and needs no pictures.
 - The whole run fails if an id or a name is repeated, if a rule or a view names something that its product lacks, or if a rule has an unknown part, or one that names no option. A repeated id ends it at that page. A tag that's given twice counts as a repeated name, even if one of the two is null or empty. Other unknown JSON fields are ignored.
 - So that every shot can be tagged, the run also fails if a product's id, its revision, a view's name or an option's value is empty. The error names the product. An option's own name may be empty.
+- The error for a malformed product gives its id too, as for an image.
 - A rule may list no values for an option, and then no combination fits that part.
 - A page may be up to 16 MiB. It's tried up to four times, for 30 s each, after a lost call or a 429, 500, 502, 503 or 504, however many other pages needed that. Redirects aren't followed.
 - A page isn't tried again if Retry-After asks for more than about two minutes in all. Nor is one that's cut off by a server that gives no length, since it looks malformed. Both fail the run.

@@ -33,7 +33,7 @@ A combination fits `{"fabric": ["linen", "velvet"], "legs": ["oak"]}` if it has 
 
 **`GET $MEDIA_URL/images`** lists images as in [demo/images](demo/images), tagged with a `product`, a `revision`, a `view` and `options`. The tags are trusted, and the pictures themselves are never fetched.
 
-A tag that's null or the empty text is treated as if it were absent, even for an option that the product doesn't have. So are a null `tags` and a null `options`. Any other text is a name, even a space.
+A tag that's null or the empty text is treated as if it were absent, even for an option that the product doesn't have. So are a null `tags` and a null `options`. Any other text is a name, even a space. A tag of another type, such as a number or a list, fails the run, and the error gives the image's id if it has one.
 
 ## What's proved
 The proofs start from the pages once their JSON has been decoded, and end at the galleries, rejections and shots that are handed over for printing. They hold for any catalog and library. [src/rules.stet](src/rules.stet) states the main ones, and src/main.stet ties them to what's printed.

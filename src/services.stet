@@ -34,6 +34,15 @@ pub fn media_client() -> web.Client {
 data Page<T> { items: List<T>, next: Text? }
 Page<T: Json> is Json
 
+// The id, as JSON, of the item that a path such as items[10].tags leads into.
+fn id_at(page: [u8], path: Str) -> Text? {
+  (digits, _) = (try path.strip_prefix("items[")).cut(']')
+  lenient = json.Options { allow_duplicates: true, keep_deeper_raw: true }
+  doc = json.parse_with(page, lenient) catch _ { return none }
+  id = doc.at("items").item(try digits.to_int()).at("id")
+  if id.has_value() { id.json() } else { none }
+}
+
 fn fetch_page<T: Json + Owned>(api: web.Client, path: Url) -> Page<T> {
   response = api.request(path, web.Request { decompress: true }) catch e {
     fail Unreadable { reason: e.operator_message() }
@@ -41,7 +50,8 @@ fn fetch_page<T: Json + Owned>(api: web.Client, path: Url) -> Page<T> {
 
   // A strict reader refuses a repeated name, such as two fabrics in one image's tags.
   json.decode_strict<Page<T>>(response.body, ignores_unknown_names: true) catch e {
-    fail Unreadable { reason: "{e}" }
+    id = id_at(response.body, e.path) else fail Unreadable { reason: "{e}" }
+    fail Unreadable { reason: "{e}, in the item with the id {id}" }
   }
 }
 
