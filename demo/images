@@ -29,4 +29,4 @@
   {"id": "img-10", "url": "https://media.example/10.jpg", "tags": {
     "product": "dune-futon", "revision": "A", "view": "front",
     "options": {"fabric": "linen"}}}
-]}
+], "next": null}

@@ -18,4 +18,4 @@
       {"name": "room", "shows": ["fabric", "legs", "layout"], "required": false}
     ]
   }
-]}
+], "next": null}

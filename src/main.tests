@@ -226,7 +226,7 @@ test "if any one page of either service can't be read, there's no report" {
     FakeResponse { body: `{"items": [` },
     FakeResponse { body: `{"error": "try later"}` },
     FakeResponse { body: `{"items": [], "next": 2}` },
-    FakeResponse { body: `{"items": [{"id": "half"}]}` },
+    FakeResponse { body: `{"items": [{"id": "half"}], "next": null}` },
   )
   Peers.stock_shop(paged_shop())
   Peers.spoil(peer, each(0..3), response, times: 10)
@@ -407,7 +407,7 @@ fn passing_failure() -> FakeResponse {
     FakeResponse { status: 503 },
     FakeResponse { status: 504 },
     FakeResponse { status: 0 },
-    FakeResponse { body: `{"items": []}`, delay_ms: 31_000 },
+    FakeResponse { body: `{"items": [], "next": null}`, delay_ms: 31_000 },
   )
 }
 
@@ -462,7 +462,12 @@ test "a redirect isn't followed, even to the same address" {
   status = each(301, 302, 303, 307, 308)
   with_services(() => {
     location = peer_address(each(peer, "elsewhere")) + path
-    moved = FakeResponse { status, headers: [("location", location)], body: `{"items": []}` }
+    moved = FakeResponse {
+      status,
+      headers: [("location", location)],
+      body: `{"items": [], "next": null}`,
+    }
+
     Peers.spoil(peer, 0, moved, times: 1)
 
     outcome = run_command("")

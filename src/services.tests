@@ -11,7 +11,7 @@ test "every page is read, even after an empty one" {
   library = images_from([
     `{"items": [{"id": "a", "url": "a.jpg", "width": 800, "tags": {"view": "front"}}], "next": "2"}`,
     `{"items": [], "next": "3"}`,
-    `{"items": [{"id": "b", "url": "b.jpg"}]}`,
+    `{"items": [{"id": "b", "url": "b.jpg"}], "next": null}`,
   ])
   expect library.map(image => image.id) == ["a", "b"]
   expect library[0].tags.view == "front" and library[1].tags.view is none
@@ -31,24 +31,31 @@ test "pages that never end are refused" {
 test "an id that comes twice is refused" {
   expect images_from([
     `{"items": [{"id": "a", "url": "a.jpg"}], "next": "2"}`,
-    `{"items": [{"id": "a", "url": "b.jpg"}]}`,
+    `{"items": [{"id": "a", "url": "b.jpg"}], "next": null}`,
   ]) fails Unreadable { reason: `the id "a" is listed twice` }
 }
 
 test "a damaged page isn't taken for an empty one" {
-  page = each("", "<html>", `{}`, `{"items": null}`, `{"items": [{"id": "a", "url": "a.jpg"}`)
+  page = each(
+    "",
+    "<html>",
+    `{}`,
+    `{"next": null}`,
+    `{"items": null, "next": null}`,
+    `{"next": null, "items": [{"id": "a", "url": "a.jpg"}`,
+  )
   expect images_from([page]) fails Unreadable { .. }
 }
 
 test "an image with two values for one option is refused" {
   options = each(`{"legs": "oak", "legs": "ash"}`, `{"legs": "oak", "legs": null}`)
-  page = `{"items": [{"id": "a", "url": "a", "tags": {"options": ` + options + `}}]}`
+  page = `{"items": [{"id": "a", "url": "a", "tags": {"options": ` + options + `}}], "next": null}`
   expect images_from([page]) fails Unreadable { .. }
 }
 
 test "a mistake in the catalog names its product" {
   page = `{"items": [{"id": "stool", "revision": "A", "options": [], "views": [], "rules": [`
-    + `{"never": {"legs": ["oak"]}}]}]}`
+    + `{"never": {"legs": ["oak"]}}]}], "next": null}`
   var http = web.FakeHttp { replies: [web.reply(200, page)] }
   with Http = edit http {
     expect fetch_products(api()) fails Unreadable {
@@ -58,7 +65,7 @@ test "a mistake in the catalog names its product" {
 }
 
 test "a page may be 16 MiB, and no more" {
-  full = `{"items": []}`.pad_end(16 << 20)
+  full = `{"items": [], "next": null}`.pad_end(16 << 20)
   expect images_from([full]).is_empty()
   expect images_from([full + " "]) fails Unreadable { .. }
 }
@@ -71,7 +78,7 @@ test "another machine is called over https, or over plain http if there's no tok
     env.vars["MEDIA_TOKEN"] = "two"
   }
 
-  var http = web.FakeHttp { replies: List.filled(2, web.reply(200, `{"items": []}`)) }
+  var http = web.FakeHttp { replies: List.filled(2, web.reply(200, `{"items": [], "next": null}`)) }
   with Env = edit env, Http = edit http {
     expect fetch_products(catalog_client()).is_empty() and fetch_images(media_client()).is_empty()
   }
@@ -83,13 +90,13 @@ test "another machine is called over https, or over plain http if there's no tok
 
 test "a null product, revision or view is a missing tag" {
   tags = `{"product": null, "revision": null, "view": null}`
-  expect images_from([`{"items": [{"id": "a", "url": "a", "tags": ` + tags + `}]}`])
+  expect images_from([`{"items": [{"id": "a", "url": "a", "tags": ` + tags + `}], "next": null}`])
     == [Image { id: "a", url: "a" }]
 }
 
 test "so are null tags, null options and a null value" {
   tags = each(`null`, `{"options": null}`, `{"options": {"legs": null}}`)
-  page = `{"items": [{"id": "a", "url": "a", "tags": ` + tags + `}]}`
+  page = `{"items": [{"id": "a", "url": "a", "tags": ` + tags + `}], "next": null}`
   expect images_from([page]) == [Image { id: "a", url: "a" }]
 }
 
@@ -123,7 +130,7 @@ test "pages are read up to the first that repeats an id, and no further" (
     http.replies.push(web.reply(200, "\{\"items\": [{items}], \"next\": \"{at}\"\}"))
   }
 
-  http.replies.push(web.reply(200, `{"items": []}`))
+  http.replies.push(web.reply(200, `{"items": [], "next": null}`))
   var ids_read: List<Text>? = none
   with Http = edit http { ids_read = ids_from(each("catalog", "media")) }
 
