@@ -316,6 +316,26 @@ test "an unknown option is refused before any call" {
   })
 }
 
+// ## Where a list ends
+
+test "a page with no next isn't taken for the last" {
+  (peer, name, items, rest) = each(
+    (
+      "media",
+      "media library",
+      items_of(demo_images).first_items(2).join(","),
+      `, "next_cursor": "2"`,
+    ),
+    ("catalog", "catalog", items_of(demo_products).join(","), ""),
+  )
+  Peers.spoil(peer, 0, FakeResponse { body: "\{\"items\": [{items}]{rest}\}" }, times: 1)
+  with_services(() => {
+    outcome = run_command("")
+    expect outcome.exit_code == 1 and outcome.stdout == ""
+    expect outcome.stderr.contains("can't read the {name}") and outcome.stderr.contains(`"next"`)
+  })
+}
+
 // ## Tags that aren't set
 
 test "a tag that's absent, null or empty gives the same report" (seed: u64, spelling: u64) {
