@@ -226,6 +226,9 @@ test "if any one page of either service can't be read, there's no report" {
     FakeResponse { body: `{"items": [` },
     FakeResponse { body: `{"error": "try later"}` },
     FakeResponse { body: `{"items": [], "next": 2}` },
+    FakeResponse { body: `{"items": [], "next": false}` },
+    FakeResponse { body: `{"items": []}` },
+    FakeResponse { body: `{"items": [], "Next": null, "paging": {"next": null}}` },
     FakeResponse { body: `{"items": [{"id": "half"}], "next": null}` },
   )
   Peers.stock_shop(paged_shop())

@@ -31,7 +31,8 @@ pub fn media_client() -> web.Client {
   client_for(url, web.bearer_from_env("MEDIA_TOKEN", url))
 }
 
-data Page<T> { items: List<T>, next: Text? }
+// `next` is none if the page doesn't have it, and some(none) if it's null.
+data Page<T> { items: List<T>, next: Text?? }
 Page<T: Json> is Json
 
 // The id, as JSON, of the item that a path such as items[10].tags leads into.
@@ -88,10 +89,11 @@ fn append_new<T: Owned + Identified>(edit items: List<T>, edit ids: Set<Text>, t
 fn fetch_all<T: Json + Owned + Identified>(api: web.Client, collection: Str) -> List<T> {
   claim if succeeds { result.all_distinct(item => item.identity()) }
 
-  // It reads on to a page that says it's the last, and every item of every page is in the result.
+  // It reads on to a page that says outright that it's the last, and every item of every page is in
+  // the result.
   claim if succeeds { fetch_page<T> never failed }
   claim if succeeds {
-    any fetch_page<T>(_, _) returned read_page { (read_page.next else "") == "" }
+    any fetch_page<T>(_, _) returned read_page { read_page.next is some(none | some("")) }
   }
 
   claim if succeeds {
@@ -104,7 +106,7 @@ fn fetch_all<T: Json + Owned + Identified>(api: web.Client, collection: Str) -> 
   var items = List<T>(), ids = Set<Text>(), cursors = Set<Text>()
   loop {
     append_new(edit items, edit ids, take page.items)
-    cursor = take page.next else return items
+    some(some(cursor)) = take page.next else return items
     if cursor.is_empty() { return items }
     if not cursors.add(cursor) { fail Unreadable { reason: "its pages go round in a circle" } }
     page = fetch_page<T>(api, "/{collection}?cursor={cursor}")
