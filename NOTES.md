@@ -1,7 +1,6 @@
 # Notes
 
 ## Open questions
-- A page with no `next` is taken as the last, so a service that calls it `next_cursor` gets a report on its first page alone, with no warning. The alternative is to require `next` on every page.
 - Should a run have a limit on its pages or its time? It has none, so a service that keeps sending new cursors, and never repeats an id, is read for ever.
 
 ## Rules that must always hold
@@ -12,6 +11,7 @@
 5. The pictures that fill the most gaps come first.
 6. If either service can't be read in full, I get an error, and never a report on part of the data.
 7. A tag that's absent, null or empty gives the same report, and never counts as a match.
+8. I get a report only after each service has said outright that its page is the last.
 
 ## Other rules
 - Names and revisions are compared exactly, including case. Revisions have no order, so a newer one is rejected like an older one.

@@ -20,7 +20,7 @@ If a service needs a bearer token, set CATALOG_TOKEN or MEDIA_TOKEN.
 The exit code is 0 after a report, even one with gaps. It's 1 if a service can't be read or its data is invalid, 2 for a wrong option or setting, and 3 if the output couldn't be written. A pipe that's closed early, as by `head`, ends it with 141.
 
 ## The services
-Both send pages of the form `{"items": […], "next": "abc"}`. The next page is fetched with `?cursor=abc`, until `next` is missing, null or empty.
+Both send pages of the form `{"items": […], "next": "abc"}`. The next page is fetched with `?cursor=abc`, until `next` is null or the empty text. Every page must have `next`, and one without it fails the run.
 
 **`GET $CATALOG_URL/products`** lists products as in [demo/products](demo/products). A view names the options that it `shows`, and is required unless it has `"required": false`. Every combination of the options' values is sold, unless it breaks one of the `rules`:
 
@@ -56,7 +56,7 @@ The proofs start from the pages once their JSON has been decoded, and end at the
 - A shot's count of gaps is the number of sold combinations that it stands for, and the shots are in descending order of that. The counts of combinations for a product and for a picture are right too.
 
 **The services**
-- A report is only printed after each service has sent a page with no `next` cursor, with no page given up on. It's worked out from every item of every page that was read.
+- A report is only printed after each service has sent a page whose `next` is there and is null or empty, with no page given up on. It's worked out from every item of every page that was read.
 - No two products or images in a report have the same id.
 
 ## What's only tested

@@ -105,8 +105,12 @@ fn fetch_all<T: Json + Owned + Identified>(api: web.Client, collection: Str) -> 
   var page = fetch_page<T>(api, "/{collection}")
   var items = List<T>(), ids = Set<Text>(), cursors = Set<Text>()
   loop {
+    next = take page.next else fail Unreadable {
+      reason: `a page has no "next", which has to be null or empty on the last`,
+    }
+
     append_new(edit items, edit ids, take page.items)
-    some(some(cursor)) = take page.next else return items
+    cursor = next else return items
     if cursor.is_empty() { return items }
     if not cursors.add(cursor) { fail Unreadable { reason: "its pages go round in a circle" } }
     page = fetch_page<T>(api, "/{collection}?cursor={cursor}")
