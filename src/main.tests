@@ -339,6 +339,36 @@ test "a page with no next isn't taken for the last" {
   })
 }
 
+fn empty_pages(count: Size) -> List<List<Text>> { List.filled(count, List<Text>()) }
+
+// The library sends these in place of its usual pages, each but the last with a new cursor.
+fn Services.send_image_pages(edit self, pages: [List<Text>]) {
+  for at, items in pages {
+    next = if at + 1 < pages.size { "{cursor_prefix}{(at + 1) * page_size}" } else { "" }
+    body = "\{\"items\": [{items.join(",")}], \"next\": {json.quote(next)}\}"
+    @spoil("media", at, FakeResponse { body }, times: 1)
+  }
+}
+
+test "a library that keeps sending empty pages is given up on after 1,000" {
+  Peers.send_image_pages(empty_pages(1500))
+  with_services(() => {
+    outcome = run_command("")
+    expect Peers.calls.count(call => call.peer == "media") == 1000
+    expect outcome.exit_code == 1 and outcome.stdout == ""
+    expect outcome.stderr.contains("can't read the media library")
+  })
+}
+
+test "999 empty pages in a row are read through, each time" {
+  var first = items_of(demo_images)
+  rest = first.split_off(5)
+  Peers.send_image_pages(empty_pages(999) + [first] + empty_pages(999) + [rest])
+  with_services(() => {
+    expect run_command("") == CommandResult { stdout: demo_report }
+  })
+}
+
 // ## Tags that aren't set
 
 test "a tag that's absent, null or empty gives the same report" (seed: u64, spelling: u64) {
