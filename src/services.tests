@@ -212,3 +212,55 @@ test "an item with no id is only given by its place" {
   expect refusal_from("media", `{"items": [` + item_with(1) + `, ` + item + `], "next": null}`)
     == `"items[1].tags.view": must be a string`
 }
+
+// ## Empty pages
+
+// A run of empty pages in a row.
+table Lull    | pages: Size {
+  absent      | 0
+  brief       | 1
+  half        | 500
+  below_limit | 999
+  at_limit    | 1000
+  above_limit | 1001
+}
+
+type Lulls = List<Lull> where it.size <= 3
+
+// Each page has an item or none, and names a next one. An empty page then ends the list.
+fn service_with(pages: [Bool]) -> web.FakeHttp {
+  var http = web.FakeHttp {}
+  for at, has_item in pages {
+    items: Text = if has_item { item_with(at) } else { "" }
+    http.replies.push(web.reply(200, "\{\"items\": [{items}], \"next\": \"{at}\"\}"))
+  }
+
+  http.replies.push(web.reply(200, `{"items": [], "next": ` + each(`null`, `""`) + `}`))
+  http
+}
+
+test "pages are read up to the 1,000th empty one in a row, and no further" (lulls: Lulls) {
+  // There's a page with an item before each lull.
+  pages = lulls.flat_map(lull => [true] + List.filled(lull.pages, false))
+  var http = service_with(pages), ids_read: List<Text>? = none
+  with Http = edit http { ids_read = ids_from(each("catalog", "media")) }
+
+  if lulls.find_where(lull => lull.pages >= 1000) is some(at) {
+    expect ids_read is none
+    expect http.sent.size == lulls[..at].sum(lull => 1 + lull.pages) + 1 + 1000
+  } else {
+    expect ids_read?.size == lulls.size and http.sent.size == pages.size + 1
+  }
+}
+
+test "the 1,000th empty page in a row may be the last" {
+  with Http = service_with(List.filled(999, false)) {
+    expect ids_from(each("catalog", "media"))?.size == 0
+  }
+}
+
+test "pages that have items are unlimited" {
+  with Http = service_with(List.filled(2500, true)) {
+    expect ids_from(each("catalog", "media"))?.size == 2500
+  }
+}
