@@ -1,7 +1,7 @@
 # Notes
 
 ## Open questions
-- Should a run have a limit on its pages or its time? It has none, so a service that keeps sending new cursors, and never repeats an id, is read for ever.
+None.
 
 ## Rules that must always hold
 1. A shopper is never shown a picture of another product or design revision, or one in which a visible option differs from what they chose.

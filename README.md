@@ -22,6 +22,8 @@ The exit code is 0 after a report, even one with gaps. It's 1 if a service can't
 ## The services
 Both send pages of the form `{"items": […], "next": "abc"}`. The next page is fetched with `?cursor=abc`, until `next` is null or the empty text. Every page must have `next`, and one without it fails the run.
 
+If 1,000 pages in a row from one service have no items and each names a next page, the run fails, and that service is asked for no more. Pages that have items are unlimited.
+
 **`GET $CATALOG_URL/products`** lists products as in [demo/products](demo/products). A view names the options that it `shows`, and is required unless it has `"required": false`. Every combination of the options' values is sold, unless it breaks one of the `rules`:
 
 | Rule | What isn't sold |
@@ -60,9 +62,9 @@ The proofs start from the pages once their JSON has been decoded, and end at the
 - No two products or images in a report have the same id.
 
 ## What's only tested
-- **Decoding the pages, and writing the reports.** Both reports are compared in full with a plain model's on random shops, including products with no options or views, and options with one value or none.
+- **Decoding the pages, and writing the reports.** Both reports are compared in full with a plain model's on random shops, including products with no options or views, and options with one value or none. The images' unset tags are sent absent, null and empty at random. That an error names the malformed image or product is tested too.
 - **Some of what the reports say,** by the same comparison: a gallery's total of gaps, which of an image's flaws is named, the order of views and of tied shots, and which hidden options a shot is given.
-- **The calls.** That each page is asked for from the right service by the right cursor, that reading stops at a repeated id, and that healthy services do get a report. So are retries, the limits on a page's time and size, that redirects aren't followed, and where tokens are sent. These run against fake services, with failures on any page of either one, and with simulated faults.
+- **The calls.** That each page is asked for from the right service by the right cursor, that reading stops at a repeated id or after 1,000 empty pages in a row, and that healthy services do get a report. So are retries, the limits on a page's time and size, that redirects aren't followed, and where tokens are sent. These run against fake services, with failures on any page of either one, and with simulated faults.
 - **Size.** A script runs the built program over real HTTP on three million combinations, and products with many rules are tried with their options in several orders. Nothing proves that a run ends or fits in memory. Indexes and sums that the compiler can't prove safe are checked as it runs, and would stop it with exit code 101.
 
 Nothing can check that an image's tags are true to the picture, or that the catalog is right about what a view shows.

@@ -9,6 +9,9 @@ import ./images { Image }
 import ./media
 import ./product { Product }
 
+// A service that sends this many empty pages in a row, each naming another, is given up on.
+const max_empty_pages = 1000
+
 // A service couldn't be read in full, or what it sent makes no sense.
 pub data Unreadable { reason: Text }
 
@@ -103,16 +106,21 @@ fn fetch_all<T: Json + Owned + Identified>(api: web.Client, collection: Str) -> 
   }
 
   var page = fetch_page<T>(api, "/{collection}")
-  var items = List<T>(), ids = Set<Text>(), cursors = Set<Text>()
+  var items = List<T>(), ids = Set<Text>(), cursors = Set<Text>(), empty_pages = 0
   loop {
     next = take page.next else fail Unreadable {
       reason: `a page has no "next", which has to be null or empty on the last`,
     }
 
+    empty_pages = if page.items.is_empty() { empty_pages + 1 } else { 0 }
     append_new(edit items, edit ids, take page.items)
     cursor = next else return items
     if cursor.is_empty() { return items }
     if not cursors.add(cursor) { fail Unreadable { reason: "its pages go round in a circle" } }
+    if empty_pages == max_empty_pages {
+      fail Unreadable { reason: "it sent {empty_pages.with_commas()} empty pages in a row" }
+    }
+
     page = fetch_page<T>(api, "/{collection}?cursor={cursor}")
   }
 }
