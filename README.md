@@ -45,7 +45,7 @@ The proofs start from the pages once their JSON has been decoded, and end at the
 - A product's entry is refused exactly when it has an empty id, revision, view name or option value, repeats a name, names something that it lacks, or has a malformed rule.
 
 **The images**
-- A tag is taken as missing exactly when it's absent, null or empty, and otherwise as the text that was sent. No image is matched or rejected for an empty tag's value.
+- A tag is taken as missing exactly when it's absent, null or empty, and otherwise as the text that was sent. So an empty tag is never compared with the catalog.
 - An image in a gallery is tagged with that product and revision, and with the same view and visible options as each combination that it stands for.
 - Every image whose tags match something that's sold in that way is in the gallery, unless it's also tagged with an option that its product lacks.
 - Every other image is rejected, so none is lost, and none is both shown and rejected. The flaw that's recorded for it is true of its tags.
@@ -62,7 +62,7 @@ The proofs start from the pages once their JSON has been decoded, and end at the
 - No two products or images in a report have the same id.
 
 ## What's only tested
-- **Decoding the pages, and writing the reports.** Both reports are compared in full with a plain model's on random shops, including products with no options or views, and options with one value or none. The images' unset tags are sent absent, null and empty at random. That an error names the malformed image or product is tested too.
+- **Decoding the pages, and writing the reports.** Both reports are compared in full with a plain model's on random shops, including products with no options or views, and options with one value or none. The images' unset tags are sent absent, null and empty at random. Other tests check that decoding tells a null `next` from a missing one, and that an error names the malformed image or product.
 - **Some of what the reports say,** by the same comparison: a gallery's total of gaps, which of an image's flaws is named, the order of views and of tied shots, and which hidden options a shot is given.
 - **The calls.** That each page is asked for from the right service by the right cursor, that reading stops at a repeated id or after 1,000 empty pages in a row, and that healthy services do get a report. So are retries, the limits on a page's time and size, that redirects aren't followed, and where tokens are sent. These run against fake services, with failures on any page of either one, and with simulated faults.
 - **Size.** A script runs the built program over real HTTP on three million combinations, and products with many rules are tried with their options in several orders. Nothing proves that a run ends or fits in memory. Indexes and sums that the compiler can't prove safe are checked as it runs, and would stop it with exit code 101.
