@@ -9,9 +9,12 @@ None.
 3. Once the shooting list is shot, every combination that's sold has a picture in every required view.
 4. The studio is never asked for a picture that we already have, or for the same picture twice.
 5. The pictures that fill the most gaps come first.
-6. If either service can't be read in full, I get an error, and never a report on part of the data.
-7. A tag that's absent, null or empty gives the same report, and never counts as a match.
-8. I get a report only after each service has said outright that its page is the last.
+6. If either service can't be read in full, I get an error, and never a report or a plan on part of the data.
+7. A tag that's absent, null or empty gives the same report or plan, and never counts as a match.
+8. I get a report or a plan only after each service has said outright that its page is the last.
+9. Every build is a combination that's sold, and really has what each of its pictures shows.
+10. Each picture on the shooting list, for the products planned, is taken on exactly one build or counted as left, and no other picture is. With no budget, none is left.
+11. No other build would fill more gaps than the one that's chosen next, and a bigger budget only adds builds at the end.
 
 ## Other rules
 - Names and revisions are compared exactly, including case. Revisions have no order, so a newer one is rejected like an older one.
@@ -30,3 +33,6 @@ None.
 - A page may be up to 16 MiB. It's tried up to four times, for 30 s each, after a lost call or a 429, 500, 502, 503 or 504, however many other pages needed that. Redirects aren't followed.
 - A page isn't tried again if Retry-After asks for more than about two minutes in all. Nor is one that's cut off by a server that gives no length, since it looks malformed. Both fail the run.
 - A token is only sent over https, or to this machine.
+- A plan's counts have commas, as the report's do, even in its last line. The builds are numbered without them, as the shots are.
+- Every sold combination of a product with no required view is complete already.
+- An unknown `--product` is only found once both services have been read, so a service's failure comes first. The error names every unknown id.
