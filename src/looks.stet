@@ -50,7 +50,7 @@ pub spec fn has_true_counts(product: Product, looks: Looks) -> Bool {
     }
 }
 
-fn look_of(product: Product, view: Size, combination: [Size]) -> Look {
+pub fn look_of(product: Product, view: Size, combination: [Size]) -> Look {
   proved require view < product.views.size and combination.size == product.options.size
   claim result.view == view and has_look(product, combination, result)
   claim every other: Look {

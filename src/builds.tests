@@ -1,0 +1,35 @@
+import ./gallery { assign }
+import ./product { Product }
+import ./samples { close_up, exclusion, front, sofa }
+
+// The combination, and the view and the gaps of each picture.
+fn summary(chosen: Build) -> (Combination, List<(Size, Int)>) {
+  (chosen.combination, chosen.pictures.map(picture => (picture.look.view, picture.gaps)))
+}
+
+test "each build takes all that it can, and only new pictures count toward the next" {
+  builds = plan_product([Gallery(sofa())], 0, none).builds
+  expect builds.map(summary)
+    == [([1, 0, 0], [(1, 4), (0, 2)]), ([0, 0, 0], [(0, 2), (1, 2)]), ([1, 1, 0], [(0, 2)])]
+  expect builds.map(each => (each.gaps, each.completes)) == [(6, 2), (4, 2), (2, 2)]
+}
+
+test "a budget keeps the first builds" {
+  budget = each(0..5)
+  expect plan_product([Gallery(sofa())], 0, budget).builds
+    == plan_product([Gallery(sofa())], 0, none).builds.first_items(budget)
+}
+
+test "a picture that's in the library isn't taken again" {
+  gallery = assign([sofa()], [close_up("a", "linen"), front("b", "linen", "oak")]).galleries[0]
+  planned = plan_product([gallery], 0, none)
+  expect planned.builds.map(summary) == [([0, 0, 0], [(0, 2), (1, 2)]), ([1, 1, 0], [(0, 2)])]
+  expect planned.complete_now == 2
+}
+
+test "nothing is built for optional views, or when nothing is sold" {
+  expect plan_product([Gallery(Product { ..sofa(), views: [sofa().views[2]] })], 0, none)
+    == ProductPlan { builds: [], complete_now: 6 }
+  expect plan_product([Gallery(Product { ..sofa(), exclusions: [exclusion([])] })], 0, none)
+    == ProductPlan { builds: [], complete_now: 0 }
+}

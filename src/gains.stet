@@ -1,0 +1,24 @@
+// How many gaps each of a product's combinations would fill if it were built next.
+
+// A gain never rises, so the search for the greatest goes on from where the last one was found, and
+// only starts again when none is that great. That's rare, since it takes builds of 2,000 different
+// gains, and so two million gaps, to make it happen 2,000 times.
+pub type Gains { pub readonly amounts: List<Int>, ceiling: Int, cursor: Size }
+
+pub fn Gains.new(take amounts: List<Int>) -> Gains {
+  Gains { amounts, ceiling: Int.max_value(), cursor: 0 }
+}
+
+pub fn Gains.lower(edit self, at: Size, gaps: Size) { @amounts[at] -= gaps }
+
+// The position of the first of the greatest gains, or none if there's nothing to gain.
+pub fn Gains.best(edit self) -> Size? {
+  if @amounts[@cursor..].find(@ceiling) is some(ahead) {
+    @cursor += ahead
+  } else {
+    @cursor = try @amounts.find_max_by(amount => amount)
+    @ceiling = @amounts[@cursor]
+  }
+
+  if @ceiling > 0 { @cursor } else { none }
+}
