@@ -128,6 +128,8 @@ pub fn Gallery.has_gaps_in(self, look: Look) -> Bool {
   @product.views[look.view].is_required and not @pictures.has(look)
 }
 
+pub fn Gallery.missing_count(self) -> Int { @looks.groups.count((look, _) => @has_gaps_in(look)) }
+
 pub fn Gallery.gap_count(self) -> Int {
   var count = 0
   for look, group in @looks.groups {
