@@ -1,15 +1,16 @@
 // Reads the catalog and the media library, and prints each product's gallery, the images that can't
-// be used, and the pictures to take.
+// be used, and the pictures to take. Or it prints a plan of the pieces to build for those pictures.
 import cli
 import io
 import printf
 import system
 import tasks
 import ./catalog { Entry }
-import ./gallery { Assignment, are_rejections_of, assign }
+import ./gallery { Assignment, Gallery, are_rejections_of, assign }
 import ./images { has_no_empty_tag }
 import ./json_report
 import ./media
+import ./plan { Plan, plan_shoot }
 import ./rules { is_report_on }
 import ./services
 import ./shooting { Shot, shooting_list }
@@ -19,6 +20,7 @@ import ./text_report
 // addresses, and CATALOG_TOKEN and MEDIA_TOKEN if they need bearer tokens.
 data Options is cli.Cli {
   json: Bool,  // print the report as JSON
+  plan: Bool,  // print the pieces to build and their pictures, in place of the report
 }
 
 table Cause   | exit_code: u8 {
@@ -52,12 +54,20 @@ claim before assign(_, library) {
   every image in library { has_no_empty_tag(image) }
 }
 
-claim never uses Stdout except [print_report, cli.read, cli.report]
+claim never uses Stdout except [print_report, print_plan, cli.read, cli.report]
+
+fn safe_line(line: Str) -> Text { "{printf.replace_control_chars(line)}\n" }
 
 fn print_report(assignment: Assignment, shots: [Shot], options: Options) {
   io.with_stdout(add => {
     if options.json { return json_report.write(assignment, shots, add) }
-    text_report.write(assignment, shots, line => add("{printf.replace_control_chars(line)}\n"))
+    text_report.write(assignment, shots, line => add(safe_line(line)))
+  })
+}
+
+fn print_plan(galleries: [Gallery], planned: Plan) {
+  io.with_stdout(add => {
+    text_report.write_plan(galleries, planned, line => add(safe_line(line)))
   })
 }
 
@@ -74,6 +84,13 @@ fn run(options: Options) {
       fail Failure { cause: :service, message: "can't read the media library: {e.reason}" }
     },
   )
+
+  if options.plan {
+    galleries = assign(products, library).galleries
+    return print_plan(galleries, plan_shoot(galleries, none)) catch e {
+      fail Failure { cause: :lost_output, message: "the plan is incomplete: {e}" }
+    }
+  }
 
   assignment = assign(products, library)
   shots = shooting_list(assignment.galleries)

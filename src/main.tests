@@ -268,8 +268,8 @@ test "a catalog without its rules isn't taken to sell everything" {
   })
 }
 
-fn expect_all_or_nothing(report: Str) {
-  outcome = simulate(() => run_command(""))
+fn expect_all_or_nothing(report: Str, options: Str = "") {
+  outcome = simulate(() => run_command(options))
   match outcome.exit_code {
     0 => { expect outcome.stdout == report }
     // The simulation also fails standard output, which may have taken some of the report by then.
@@ -549,5 +549,45 @@ test "a service that needs no token is sent none" {
   scenarios.run(main, autostart: false, () => {
     addresses = "CATALOG_URL={peer_address("catalog")} MEDIA_URL={peer_address("media")}"
     expect run_command(addresses) == CommandResult { stdout: demo_report }
+  })
+}
+
+// ## The plan
+
+const demo_plan: Str = embed "../demo/plan.txt"
+
+test "the demo's plan" {
+  with_services(() => {
+    expect run_command("--plan") == CommandResult { stdout: demo_plan }
+  })
+}
+
+test "a plan has singulars, no empty lists of options, and no control characters" {
+  bench = `{"id": "bench\n", "revision": "A", "options": [], "rules": [], `
+    + `"views": [{"name": "top\u001b", "shows": []}]}`
+  Peers.stock([bench], [])
+  stdout = """
+    Plan: 1 build for 1 picture to fill 1 gap
+      1. bench� revision A: 1 gap
+           top�: 1 gap
+    Left: 0 pictures to fill 0 gaps
+    Complete combinations: 0 now, 1 after this plan, of 1
+
+    """
+  with_services(() => { expect run_command("--plan") == CommandResult { stdout } })
+}
+
+test "there's no plan if a page has no next" {
+  Peers.spoil(each("catalog", "media"), 0, FakeResponse { body: `{"items": []}` }, times: 1)
+  with_services(() => {
+    outcome = run_command("--plan")
+    expect outcome.exit_code == 1 and outcome.stdout == "" and outcome.stderr.contains(`"next"`)
+  })
+}
+
+test "whatever fails, there's never a plan on part of the data" {
+  with_services(() => {
+    set_peer("media", :flaky(each(0, 50, 90)))
+    expect_all_or_nothing(demo_plan, "--plan")
   })
 }

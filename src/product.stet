@@ -29,6 +29,11 @@ pub data Product {
     every option in view.shows { option < options.size }
   }
 
+// The name and the value of each option.
+pub fn Product.choices(self, combination: Combination) -> List<(Text, Text)> {
+  List.filled_by(@options.size, at => @options[at].choice(combination[at]))
+}
+
 // Tags refer to things by name, so no two options, views or values of an option may share one.
 pub spec fn has_unique_options(options: [Option]) -> Bool {
   options.all_distinct(option => option.name)

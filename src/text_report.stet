@@ -1,7 +1,9 @@
-// The report for people to read. It's passed on a line at a time, since it can be very long.
+// The report and the plan for people to read. Each is passed on a line at a time, since it can be
+// very long.
 import ./gallery { Assignment, Gallery, Rejection }
 import ./images { is_misleading }
 import ./looks { Look }
+import ./plan { Plan, Tally, taken_on }
 import ./product { Product }
 import ./shooting { Shot }
 
@@ -9,15 +11,22 @@ fn listed(choices: [(Text, Text)]) -> Text {
   choices.map(((option, value)) => "{option}={value}").join(", ")
 }
 
+fn with_choices(name: Str, choices: [(Text, Text)]) -> Text {
+  if choices.is_empty() { name } else { "{name} ({listed(choices)})" }
+}
+
 fn caption(product: Product, look: Look) -> Text {
-  view = product.views[look.view].name
-  if look.values.is_empty() { view } else { "{view} ({listed(look.choices(product))})" }
+  with_choices(product.views[look.view].name, look.choices(product))
 }
 
 fn title(product: Product) -> Text { "{product.id} revision {product.revision}" }
 
 fn combinations(count: Int) -> Text { count.with_noun("combination", "combinations") }
 fn gaps(count: Int) -> Text { count.with_noun("gap", "gaps") }
+
+fn pictures_to_fill(tally: Tally) -> Text {
+  "{tally.pictures.with_noun("picture", "pictures")} to fill {gaps(tally.gaps)}"
+}
 
 fn write_gallery<E>(gallery: Gallery, line: fn(Str) fails E) {
   sold = combinations(gallery.looks.sold_count)
@@ -45,8 +54,8 @@ fn write_rejections<E>(heading: Str, rejections: [Rejection], line: fn(Str) fail
 fn write_shots<E>(galleries: [Gallery], shots: [Shot], line: fn(Str) fails E) {
   if shots.is_empty() { return line("Shooting list: nothing to shoot") }
 
-  total = shots.sum(shot => shot.gaps_filled)
-  line("Shooting list: {shots.size.with_noun("picture", "pictures")} to fill {gaps(total)}")
+  total = Tally { pictures: shots.size, gaps: shots.sum(shot => shot.gaps_filled) }
+  line("Shooting list: {pictures_to_fill(total)}")
   for at, shot in shots {
     subject = galleries[shot.gallery].product
     line("  {at + 1}. {title(subject)}, {caption(subject, shot.look)}: {gaps(shot.gaps_filled)}")
@@ -63,4 +72,24 @@ pub fn write<E>(assignment: Assignment, shots: [Shot], line: fn(Str) fails E) {
   write_rejections("Would mislead shoppers", misleading, line)
   write_rejections("Left out until the tags are corrected", unclear, line)
   write_shots(assignment.galleries, shots, line)
+}
+
+pub fn write_plan<E>(galleries: [Gallery], planned: Plan, line: fn(Str) fails E) {
+  builds = planned.builds
+  line("Plan: {builds.size.with_noun("build", "builds")} for {pictures_to_fill(taken_on(builds))}")
+  for at, build in builds {
+    subject = galleries[build.gallery].product
+    piece = with_choices(title(subject), subject.choices(build.combination))
+    line("  {at + 1}. {piece}: {gaps(build.gaps)}")
+    for picture in build.pictures {
+      line("       {caption(subject, picture.look)}: {gaps(picture.gaps)}")
+    }
+  }
+
+  line("Left: {pictures_to_fill(planned.left)}")
+  complete = planned.complete
+  line(
+    "Complete combinations: {complete.now.with_commas()} now, "
+      + "{complete.after.with_commas()} after this plan, of {complete.of.with_commas()}"
+  )
 }
