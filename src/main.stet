@@ -16,12 +16,27 @@ import ./services
 import ./shooting { Shot, shooting_list }
 import ./text_report
 
+// Any whole number will do. One that's too large for a Size is more builds than any plan can have.
+data Budget { limit: Size }
+
+Budget is Shown {
+  fn text(self) -> Text { "{@limit}" }
+}
+
+Budget is FromText {
+  misfit = "must be a whole number, 0 or more"
+  fn read(text: Str) -> Budget? { Budget { limit: try text.parse_size_clamped() } }
+}
+
 // Finds misleading and missing furniture photos. Set CATALOG_URL and MEDIA_URL to the services'
 // addresses, and CATALOG_TOKEN and MEDIA_TOKEN if they need bearer tokens.
-data Options is cli.Cli {
-  json: Bool,  // print the report as JSON
-  plan: Bool,  // print the pieces to build and their pictures, in place of the report
-}
+data Options {
+  json: Bool,       // print the report as JSON
+  plan: Bool,       // print the pieces to build and their pictures, in place of the report
+  builds: Budget?,  // stop the plan after N builds at most
+} where plan or builds is none, "--builds needs --plan"
+
+Options is cli.Cli { builds as "--builds N" }
 
 table Cause   | exit_code: u8 {
   service     | 1
@@ -87,7 +102,7 @@ fn run(options: Options) {
 
   if options.plan {
     galleries = assign(products, library).galleries
-    return print_plan(galleries, plan_shoot(galleries, none)) catch e {
+    return print_plan(galleries, plan_shoot(galleries, options.builds?.limit)) catch e {
       fail Failure { cause: :lost_output, message: "the plan is incomplete: {e}" }
     }
   }

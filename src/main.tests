@@ -591,3 +591,97 @@ test "whatever fails, there's never a plan on part of the data" {
     expect_all_or_nothing(demo_plan, "--plan")
   })
 }
+
+// ## A budget
+
+test "a budget stops the plan" {
+  stdout = """
+    Plan: 2 builds for 5 pictures to fill 11 gaps
+      1. harbor-sofa revision B (fabric=velvet, legs=oak, layout=corner): 8 gaps
+           leg-detail (legs=oak): 5 gaps
+           close-up (fabric=velvet): 2 gaps
+           front (fabric=velvet, legs=oak, layout=corner): 1 gap
+      2. harbor-sofa revision B (fabric=leather, legs=oak, layout=straight): 3 gaps
+           close-up (fabric=leather): 2 gaps
+           front (fabric=leather, legs=oak, layout=straight): 1 gap
+    Left: 3 pictures to fill 3 gaps
+    Complete combinations: 0 now, 5 after this plan, of 8
+
+    """
+  with_services(() => {
+    expect run_command("--plan --builds 2") == CommandResult { stdout }
+  })
+}
+
+test "a budget that's enough changes nothing" {
+  budget = each("5", "99", "99999999999999999999999")
+  with_services(() => {
+    expect run_command("--plan --builds {budget}") == CommandResult { stdout: demo_plan }
+  })
+}
+
+test "the plan for an empty library" {
+  Peers.stock(items_of(demo_products), [])
+  stdout = """
+    Plan: 3 builds for 8 pictures to fill 19 gaps
+      1. harbor-sofa revision B (fabric=linen, legs=oak, layout=straight): 10 gaps
+           leg-detail (legs=oak): 5 gaps
+           close-up (fabric=linen): 4 gaps
+           front (fabric=linen, legs=oak, layout=straight): 1 gap
+      2. harbor-sofa revision B (fabric=leather, legs=steel, layout=straight): 6 gaps
+           leg-detail (legs=steel): 3 gaps
+           close-up (fabric=leather): 2 gaps
+           front (fabric=leather, legs=steel, layout=straight): 1 gap
+      3. harbor-sofa revision B (fabric=velvet, legs=oak, layout=straight): 3 gaps
+           close-up (fabric=velvet): 2 gaps
+           front (fabric=velvet, legs=oak, layout=straight): 1 gap
+    Left: 5 pictures to fill 5 gaps
+    Complete combinations: 0 now, 3 after this plan, of 8
+
+    """
+  with_services(() => {
+    expect run_command("--plan --builds 3") == CommandResult { stdout }
+  })
+}
+
+test "combinations that are complete already are counted, even with no builds" {
+  oak_legs = `{"id": "img-11", "url": "11.jpg", "tags": {"product": "harbor-sofa", `
+    + `"revision": "B", "view": "leg-detail", "options": {"legs": "oak"}}}`
+  Peers.stock(items_of(demo_products), items_of(demo_images) + [oak_legs])
+  with_none = """
+    Plan: 0 builds for 0 pictures to fill 0 gaps
+    Left: 7 pictures to fill 9 gaps
+    Complete combinations: 2 now, 2 after this plan, of 8
+
+    """
+  with_one = """
+    Plan: 1 build for 2 pictures to fill 3 gaps
+      1. harbor-sofa revision B (fabric=velvet, legs=oak, layout=corner): 3 gaps
+           close-up (fabric=velvet): 2 gaps
+           front (fabric=velvet, legs=oak, layout=corner): 1 gap
+    Left: 5 pictures to fill 6 gaps
+    Complete combinations: 2 now, 4 after this plan, of 8
+
+    """
+  with_services(() => {
+    expect run_command("--plan --builds 0") == CommandResult { stdout: with_none }
+    expect run_command("--plan --builds 1") == CommandResult { stdout: with_one }
+  })
+}
+
+test "a bad budget, or one without --plan, is refused before any call" {
+  options = each(
+    "--builds 2",
+    "--builds 0 --json",
+    "--plan --builds -1",
+    "--plan --builds two",
+    "--plan --builds 1.5",
+    "--plan --builds=",
+    "--plan --builds",
+  )
+  with_services(() => {
+    outcome = run_command(options)
+    expect outcome.exit_code == 2 and outcome.stdout == "" and Peers.calls.is_empty()
+    expect outcome.stderr.contains("--builds")
+  })
+}
