@@ -2,6 +2,7 @@
 // be used, and the pictures to take. Or it prints a plan of the pieces to build for those pictures.
 import cli
 import io
+import json
 import printf
 import system
 import tasks
@@ -10,7 +11,7 @@ import ./gallery { Assignment, Gallery, are_rejections_of, assign }
 import ./images { has_no_empty_tag }
 import ./json_report
 import ./media
-import ./plan { Plan, plan_shoot }
+import ./plan { Plan, plan_shoot, products_to_plan }
 import ./rules { is_report_on }
 import ./services
 import ./shooting { Shot, shooting_list }
@@ -31,12 +32,15 @@ Budget is FromText {
 // Finds misleading and missing furniture photos. Set CATALOG_URL and MEDIA_URL to the services'
 // addresses, and CATALOG_TOKEN and MEDIA_TOKEN if they need bearer tokens.
 data Options {
-  json: Bool,       // print the report as JSON
-  plan: Bool,       // print the pieces to build and their pictures, in place of the report
-  builds: Budget?,  // stop the plan after N builds at most
-} where plan or builds is none, "--builds needs --plan"
+  json: Bool,            // print the report as JSON
+  plan: Bool,            // print the pieces to build and their pictures, in place of the report
+  builds: Budget?,       // stop the plan after N builds at most
+  products: List<Text>,  // plan only this product, and any others that are named
+}
+  where plan or builds is none, "--builds needs --plan",
+    plan or products.is_empty(), "--product needs --plan"
 
-Options is cli.Cli { builds as "--builds N" }
+Options is cli.Cli { builds as "--builds N", products as "--product ID" }
 
 table Cause   | exit_code: u8 {
   service     | 1
@@ -101,7 +105,12 @@ fn run(options: Options) {
   )
 
   if options.plan {
-    galleries = assign(products, library).galleries
+    chosen = products_to_plan(products, options.products) catch e {
+      ids = e.ids.map(id => json.quote(id)).join(", ")
+      fail Failure { cause: :setting, message: "--product: the catalog doesn't have {ids}" }
+    }
+
+    galleries = assign(chosen, library).galleries
     return print_plan(galleries, plan_shoot(galleries, options.builds?.limit)) catch e {
       fail Failure { cause: :lost_output, message: "the plan is incomplete: {e}" }
     }

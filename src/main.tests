@@ -685,3 +685,87 @@ test "a bad budget, or one without --plan, is refused before any call" {
     expect outcome.stderr.contains("--builds")
   })
 }
+
+// ## A launch
+
+const cove_stool = `{"id": "cove-stool", "revision": "A", "rules": [], "options": [`
+  + `{"name": "seat", "values": ["ash", "cork"]}, {"name": "legs", "values": ["black", "white"]}, `
+  + `{"name": "glides", "values": ["felt", "nylon"]}], `
+  + `"views": [{"name": "top", "shows": ["seat"]}, {"name": "base", "shows": ["legs"]}]}`
+
+fn Services.add_stool(edit self) { @products.push(cove_stool) }
+
+test "products share the budget, and naming them all changes nothing" {
+  Peers.add_stool()
+  named = each("", "--product cove-stool --product harbor-sofa --product cove-stool")
+  stdout = """
+    Plan: 3 builds for 7 pictures to fill 24 gaps
+      1. harbor-sofa revision B (fabric=velvet, legs=oak, layout=corner): 8 gaps
+           leg-detail (legs=oak): 5 gaps
+           close-up (fabric=velvet): 2 gaps
+           front (fabric=velvet, legs=oak, layout=corner): 1 gap
+      2. cove-stool revision A (seat=ash, legs=black, glides=felt): 8 gaps
+           top (seat=ash): 4 gaps
+           base (legs=black): 4 gaps
+      3. cove-stool revision A (seat=cork, legs=white, glides=felt): 8 gaps
+           top (seat=cork): 4 gaps
+           base (legs=white): 4 gaps
+    Left: 5 pictures to fill 6 gaps
+    Complete combinations: 0 now, 12 after this plan, of 16
+
+    """
+  with_services(() => {
+    expect run_command("--plan --builds 3 {named}") == CommandResult { stdout }
+  })
+}
+
+test "a product limits the plan and all of its counts" {
+  Peers.add_stool()
+  stdout = """
+    Plan: 2 builds for 4 pictures to fill 16 gaps
+      1. cove-stool revision A (seat=ash, legs=black, glides=felt): 8 gaps
+           top (seat=ash): 4 gaps
+           base (legs=black): 4 gaps
+      2. cove-stool revision A (seat=cork, legs=white, glides=felt): 8 gaps
+           top (seat=cork): 4 gaps
+           base (legs=white): 4 gaps
+    Left: 0 pictures to fill 0 gaps
+    Complete combinations: 0 now, 8 after this plan, of 8
+
+    """
+  with_services(() => {
+    expect run_command("--plan --product cove-stool") == CommandResult { stdout }
+  })
+}
+
+test "a product that isn't planned is still checked" {
+  products = items_of(demo_products).map(sofa => sofa.replace(`"oak","steel"`, `"oak","steel",""`))
+  Peers.stock(products, items_of(demo_images))
+  Peers.add_stool()
+  with_services(() => {
+    outcome = run_command("--plan --product {each("cove-stool", "dune-futon")}")
+    expect outcome.exit_code == 1 and outcome.stdout == ""
+    expect outcome.stderr.contains("harbor-sofa")
+  })
+}
+
+test "each id that isn't in the catalog is named, and there's no plan" {
+  (more, ids) = each(
+    ("", `"dune-futon"`),
+    ("--product harbor-sofa --product dune-futon", `"dune-futon"`),
+    ("--product Harbor-Sofa --builds 0", `"Harbor-Sofa", "dune-futon"`),
+  )
+  stderr = "missing-photos: --product: the catalog doesn't have {ids}\n"
+  with_services(() => {
+    expect run_command("--plan --product dune-futon {more}")
+      == CommandResult { exit_code: 2, stderr }
+  })
+}
+
+test "--product without --plan is refused before any call" {
+  with_services(() => {
+    outcome = run_command("--product harbor-sofa")
+    expect outcome.exit_code == 2 and outcome.stdout == "" and Peers.calls.is_empty()
+    expect outcome.stderr.contains("--product needs --plan")
+  })
+}

@@ -2,6 +2,7 @@
 // another's, so each is planned by itself, and only its own combinations are in memory meanwhile.
 import ./builds { Build, plan_product }
 import ./gallery { Gallery }
+import ./product { Product }
 
 // A number of pictures, and the gaps that they fill.
 pub data Tally { pictures: Int, gaps: Int }
@@ -10,6 +11,17 @@ pub data Tally { pictures: Int, gaps: Int }
 pub data Complete { now: Int, after: Int, of: Int }
 
 pub data Plan { builds: List<Build>, left: Tally, complete: Complete }
+
+pub data UnknownProducts { ids: List<Text> }
+
+// The products with these ids, in the catalog's order, or all of them if there are no ids.
+pub fn products_to_plan(products: [Product], ids: [Text]) -> List<Product> {
+  named = Set.of(ids)
+  unknown = named.difference(Set.of(products.map(product => product.id)))
+  if not unknown.is_empty() { fail UnknownProducts { ids: unknown.keys().sorted() } }
+
+  products.filter(product => ids.is_empty() or named.has(product.id))
+}
 
 pub fn taken_on(builds: [Build]) -> Tally {
   Tally {

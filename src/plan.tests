@@ -1,4 +1,3 @@
-import ./product { Product }
 import ./samples { sofa }
 
 fn sofa_and_chair() -> List<Gallery> {
