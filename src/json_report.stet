@@ -1,7 +1,9 @@
-// The report for a storefront or another program to read.
+// The report and the plan for a storefront or another program to read.
 import json { Json }
+import ./builds { Build }
 import ./gallery { Assignment, Gallery, Rejection }
 import ./images { is_misleading }
+import ./plan { Plan }
 import ./shooting { Shot }
 
 data GalleryEntry is Json {
@@ -24,6 +26,16 @@ data ShotEntry is Json {
   shoot_with: Map<Text, Text>,
   gaps: Int,
 }
+
+data BuildEntry is Json {
+  product: Text,
+  revision: Text,
+  options: Map<Text, Text>,
+  gaps: Int,
+  pictures: List<NewPictureEntry>,
+}
+
+data NewPictureEntry { view: Text, shows: Map<Text, Text>, gaps: Int }
 
 fn gallery_entry(gallery: Gallery) -> GalleryEntry {
   subject = gallery.product
@@ -73,6 +85,21 @@ fn shot_entry(shot: Shot, galleries: [Gallery]) -> ShotEntry {
   }
 }
 
+fn build_entry(build: Build, galleries: [Gallery]) -> BuildEntry {
+  subject = galleries[build.gallery].product
+  BuildEntry {
+    product: subject.id,
+    revision: subject.revision,
+    options: Map.of_pairs(subject.choices(build.combination)),
+    gaps: build.gaps,
+    pictures: build.pictures.map(picture => NewPictureEntry {
+      view: subject.views[picture.look.view].name,
+      shows: Map.of_pairs(picture.look.choices(subject)),
+      gaps: picture.gaps,
+    }),
+  }
+}
+
 // Items are encoded one at a time, so that a long list's JSON is never all in memory.
 fn write_list<T, Entry: Json + Owned, E>(
   name: Str,
@@ -98,4 +125,10 @@ pub fn write<E>(assignment: Assignment, shots: [Shot], add: fn([u8]) fails E) {
   add(",")
   write_list("shooting_list", shots, shot => shot_entry(shot, galleries), add)
   add("\}\n")
+}
+
+pub fn write_plan<E>(galleries: [Gallery], planned: Plan, add: fn([u8]) fails E) {
+  add("\{")
+  write_list("builds", planned.builds, build => build_entry(build, galleries), add)
+  add(",\"left\":{json.encode(planned.left)},\"complete\":{json.encode(planned.complete)}\}\n")
 }

@@ -32,7 +32,7 @@ Budget is FromText {
 // Finds misleading and missing furniture photos. Set CATALOG_URL and MEDIA_URL to the services'
 // addresses, and CATALOG_TOKEN and MEDIA_TOKEN if they need bearer tokens.
 data Options {
-  json: Bool,            // print the report as JSON
+  json: Bool,            // print the report or the plan as JSON
   plan: Bool,            // print the pieces to build and their pictures, in place of the report
   builds: Budget?,       // stop the plan after N builds at most
   products: List<Text>,  // plan only this product, and any others that are named
@@ -84,8 +84,9 @@ fn print_report(assignment: Assignment, shots: [Shot], options: Options) {
   })
 }
 
-fn print_plan(galleries: [Gallery], planned: Plan) {
+fn print_plan(galleries: [Gallery], planned: Plan, options: Options) {
   io.with_stdout(add => {
+    if options.json { return json_report.write_plan(galleries, planned, add) }
     text_report.write_plan(galleries, planned, line => add(safe_line(line)))
   })
 }
@@ -111,7 +112,7 @@ fn run(options: Options) {
     }
 
     galleries = assign(chosen, library).galleries
-    return print_plan(galleries, plan_shoot(galleries, options.builds?.limit)) catch e {
+    return print_plan(galleries, plan_shoot(galleries, options.builds?.limit), options) catch e {
       fail Failure { cause: :lost_output, message: "the plan is incomplete: {e}" }
     }
   }

@@ -613,6 +613,22 @@ test "a budget stops the plan" {
   })
 }
 
+test "the plan as JSON" {
+  expected: List<Text> = [
+    `{"builds":[`,
+    `{"product":"harbor-sofa","revision":"B",`
+      + `"options":{"fabric":"velvet","legs":"oak","layout":"corner"},"gaps":8,"pictures":[`
+      + `{"view":"leg-detail","shows":{"legs":"oak"},"gaps":5},`
+      + `{"view":"close-up","shows":{"fabric":"velvet"},"gaps":2},`
+      + `{"view":"front","shows":{"fabric":"velvet","legs":"oak","layout":"corner"},"gaps":1}]}`,
+    `],"left":{"pictures":5,"gaps":6},"complete":{"now":0,"after":4,"of":8}}`,
+  ]
+  with_services(() => {
+    expect run_command("--plan --builds 1 --json")
+      == CommandResult { stdout: expected.join("\n") + "\n" }
+  })
+}
+
 test "a budget that's enough changes nothing" {
   budget = each("5", "99", "99999999999999999999999")
   with_services(() => {

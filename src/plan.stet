@@ -1,14 +1,15 @@
 // The builds for all products, under one budget. One product's builds make no difference to
 // another's, so each is planned by itself, and only its own combinations are in memory meanwhile.
+import json { Json }
 import ./builds { Build, plan_product }
 import ./gallery { Gallery }
 import ./product { Product }
 
 // A number of pictures, and the gaps that they fill.
-pub data Tally { pictures: Int, gaps: Int }
+pub data Tally is Json { pictures: Int, gaps: Int }
 
 // How many of the sold combinations have a picture in every required view.
-pub data Complete { now: Int, after: Int, of: Int }
+pub data Complete is Json { now: Int, after: Int, of: Int }
 
 pub data Plan { builds: List<Build>, left: Tally, complete: Complete }
 
