@@ -7,6 +7,7 @@ import server/scenarios {
 import ./catalog { Entry, ViewEntry }
 import ./images { Image, Tags }
 import ./model { expected_text }
+import ./plan_model { ModelPlan, expected_plan }
 import ./product { Option }
 import ./random_shops { Shop, random_shop, with_unset_tags }
 
@@ -783,5 +784,77 @@ test "--product without --plan is refused before any call" {
     outcome = run_command("--product harbor-sofa")
     expect outcome.exit_code == 2 and outcome.stdout == "" and Peers.calls.is_empty()
     expect outcome.stderr.contains("--product needs --plan")
+  })
+}
+
+// ## Plans for random shops
+
+fn printed_plan(options: Str) -> ModelPlan {
+  json.decode_strict<ModelPlan>(run_command("--plan --json {options}").stdout) catch e {
+    panic("{e}")
+  }
+}
+
+test "a random shop gets the model's plan" (seed: u64) {
+  shop = random_shop(seed)
+  Peers.stock_shop(shop)
+  expected = expected_plan(shop, none)
+  with_services(() => {
+    expect run_command("--plan") == CommandResult { stdout: expected.as_text() }
+    expect printed_plan("") == expected
+  })
+}
+
+test "a budget gets the model's plan, which is the start of the full one" (seed: u64, pick: u8) {
+  shop = random_shop(seed)
+  Peers.stock_shop(shop)
+  with_services(() => {
+    full = printed_plan("").builds
+    budget = pick % (full.size + 2)
+    limited = printed_plan("--builds {budget}")
+    expect limited == expected_plan(shop, budget) and limited.builds == full.first_items(budget)
+  })
+}
+
+test "a launch gets the plan of a shop that only has those products" (seed: u64, picks: [u8; 2]) {
+  shop = random_shop(seed)
+  if shop.entries.is_empty() { return }
+
+  ids = picks.map(pick => shop.entries[pick % shop.entries.size].id)
+  launch = Shop { ..shop, entries: shop.entries.filter(entry => ids.has(entry.id)) }
+  Peers.stock_shop(shop)
+  with_services(() => {
+    expect printed_plan("--product {ids[0]} --builds 3 --product {ids[1]}")
+      == expected_plan(launch, 3)
+  })
+}
+
+test "shooting a plan gives what it promised, and leaves the rest of the full one" (
+  seed: u64,
+  pick: u8,
+) {
+  var shop = random_shop(seed)
+  Peers.stock_shop(shop)
+  with_services(() => {
+    full = printed_plan("").builds
+    shot = printed_plan("--builds {pick % (full.size + 1)}")
+    for build in shot.builds {
+      for picture in build.pictures {
+        tags = Tags {
+          product: build.product,
+          revision: build.revision,
+          view: picture.view,
+          options: build.options,
+        }
+
+        shop.library.push(Image { id: "new-{shop.library.size}", url: "new.jpg", tags })
+      }
+    }
+
+    Peers.stock_shop(shop)
+    rest = printed_plan("")
+    expect shot.builds + rest.builds == full
+    expect rest.complete.now == shot.complete.after and rest.complete.after == rest.complete.of
+    expect printed_plan("--builds 0").left == shot.left
   })
 }

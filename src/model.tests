@@ -9,7 +9,7 @@ import ./random_shops { Shop, random_shop }
 import ./shooting { shooting_list }
 import ./text_report
 
-type Choices = Map<Text, Text>
+pub type Choices = Map<Text, Text>
 
 // ## The model
 
@@ -17,7 +17,7 @@ fn fits(choices: Choices, selection: catalog.Selection) -> Bool {
   selection.all((name, values) => values.has(choices[name]))
 }
 
-fn sold(entry: Entry) -> List<Choices> {
+pub fn sold(entry: Entry) -> List<Choices> {
   var all: List<Choices> = [Map()]
   for option in entry.options {
     all = all.flat_map(start => option.values.map(value => {
@@ -94,13 +94,13 @@ fn rejected(shop: Shop) -> List<Rejected> {
 
 // ## The report, as a storefront reads it
 
-data Report is Json {
+pub data Report is Json {
   galleries: List<Gallery>,
   rejected: List<Rejected>,
   shooting_list: List<Shot>,
 }
 
-data Gallery {
+pub data Gallery {
   product: Text,
   revision: Text,
   combinations: Int,
@@ -108,10 +108,10 @@ data Gallery {
   pictures: List<Picture>,
 }
 
-data Picture { id: Text, url: Text, view: Text, shows: Choices, combinations: Int }
-data Rejected { id: Text, url: Text, misleading: Bool, reason: Text }
+pub data Picture { id: Text, url: Text, view: Text, shows: Choices, combinations: Int }
+pub data Rejected { id: Text, url: Text, misleading: Bool, reason: Text }
 
-data Shot {
+pub data Shot {
   product: Text,
   revision: Text,
   view: Text,
@@ -150,7 +150,7 @@ fn look_alikes(entry: Entry, view: ViewEntry) -> List<List<Choices>> {
   groups
 }
 
-fn expected_report(shop: Shop) -> Report {
+pub fn expected_report(shop: Shop) -> Report {
   var galleries = List<Gallery>(), shots = List<Shot>()
   for entry in shop.entries {
     (product, revision) = (entry.id, entry.revision)
@@ -194,13 +194,13 @@ fn expected_report(shop: Shop) -> Report {
 
 fn pairs(choices: Choices) -> List<(Text, Text)> { choices.map((name, value) => (name, value)) }
 
-fn counted(count: Int, noun: Str) -> Text {
+pub fn counted(count: Int, noun: Str) -> Text {
   "{count.with_commas()} {noun}{if count == 1 { "" } else { "s" }}"
 }
 
 fn listed(choices: Choices) -> Text { choices.map((name, value) => "{name}={value}").join(", ") }
 
-fn caption(view: Str, shows: Choices) -> Text {
+pub fn caption(view: Str, shows: Choices) -> Text {
   if shows.is_empty() { view } else { "{view} ({listed(shows)})" }
 }
 
