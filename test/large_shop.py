@@ -63,8 +63,14 @@ server = ThreadingHTTPServer(("127.0.0.1", 0), Handler)
 threading.Thread(target=server.serve_forever, daemon=True).start()
 address = f"http://127.0.0.1:{server.server_port}"
 environment = {**os.environ, "CATALOG_URL": address, "MEDIA_URL": address}
-output = subprocess.check_output([os.environ["PROGRAM"], "--json"], env=environment, timeout=120)
-report = json.loads(output)
+
+
+def run(*options, timeout=120):
+    command = [os.environ["PROGRAM"], *options]
+    return subprocess.check_output(command, env=environment, timeout=timeout, text=True)
+
+
+report = json.loads(run("--json"))
 
 all_fabrics = sum(FABRIC_COUNTS)
 unsold_fronts = all_fabrics // 10 * LAYOUTS
@@ -74,3 +80,28 @@ assert sum(gallery["combinations"] for gallery in report["galleries"]) == sold_f
 assert len(report["rejected"]) == unsold_fronts
 assert [shot["view"] for shot in report["shooting_list"]] == (
     ["close-up"] * all_fabrics + ["front"] * missing_fronts)
+
+# The full plan takes each picture on the shooting list once, on a build that has what it shows.
+plan = json.loads(run("--plan", "--json"))
+taken = [(build, picture) for build in plan["builds"] for picture in build["pictures"]]
+assert all(picture["shows"].items() <= build["options"].items() for build, picture in taken)
+assert sorted((build["product"], picture["view"], str(picture["shows"]), picture["gaps"])
+              for build, picture in taken) == (
+    sorted((shot["product"], shot["view"], str(shot["shows"]), shot["gaps"])
+           for shot in report["shooting_list"]))
+
+# A million combinations and over 100,000 missing pictures have to be planned within 30 s.
+lines = run("--plan", "--product", "sofa-0", timeout=30).splitlines()
+assert lines[0] == "Plan: 225,000 builds for 226,000 pictures to fill 1,890,000 gaps"
+assert lines[-4].startswith("  225000. sofa-0 ")
+assert lines[-2:] == ["Left: 0 pictures to fill 0 gaps",
+                      "Complete combinations: 0 now, 990,000 after this plan, of 990,000"]
+
+# This has ten million combinations. A close-up fills 10,000 gaps, and a front view 40.
+largest = {**sofa("largest", 1000), "rules": []}
+largest["options"].append(option("piping", 10))
+collections["/products"] = [largest]
+lines = run("--plan", "--builds", "20").splitlines()
+assert lines[0] == "Plan: 20 builds for 40 pictures to fill 200,800 gaps"
+assert lines[-2:] == ["Left: 250,960 pictures to fill 19,799,200 gaps",
+                      "Complete combinations: 0 now, 800 after this plan, of 10,000,000"]
