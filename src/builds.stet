@@ -1,8 +1,10 @@
 // Chooses the pieces of one product to build, and the pictures to take on each.
+part builds_lemmas
+
 import ./gains { Gains }
 import ./gallery { Gallery }
-import ./looks { Look, look_of }
-import ./product { Combination }
+import ./looks { Look, count_with_look, has_look, look_of }
+import ./product { Combination, Product, is_sold, lists_all_sold }
 
 pub data Picture { look: Look, gaps: Int }
 
@@ -19,28 +21,126 @@ pub data Build {
 // `complete_now` counts the combinations that lack no picture, before anything is built.
 pub data ProductPlan { builds: List<Build>, complete_now: Int }
 
+// ## What a list of builds has to be
+
+// The picture is on the shooting list.
+pub spec fn is_missing(gallery: Gallery, look: Look) -> Bool {
+  gallery.looks.groups.has(look)
+    and gallery.product.views.get(look.view) is some(view)
+    and view.is_required
+    and not gallery.pictures.has(look)
+}
+
+pub spec fn gaps_of(gallery: Gallery, look: Look) -> Int {
+  count_with_look(gallery.product, gallery.looks.sold, look)
+}
+
+// It's sold, and has what each of its pictures shows. Those are all missing, and all different.
+pub spec fn is_sound(galleries: [Gallery], piece: Build) -> Bool {
+  gallery = galleries.get(piece.gallery) else return false
+  is_sold(gallery.product, piece.combination)
+    and piece.gaps == piece.pictures.sum(picture => picture.gaps)
+    and piece.pictures.all_distinct(picture => picture.look)
+    and every picture in piece.pictures {
+      has_look(gallery.product, piece.combination, picture.look)
+        and is_missing(gallery, picture.look)
+        and picture.gaps == gaps_of(gallery, picture.look)
+    }
+}
+
+pub spec fn takes(piece: Build, at: Int, look: Look) -> Bool {
+  piece.gallery == at and any picture in piece.pictures { picture.look == look }
+}
+
+pub spec fn is_taken(builds: [Build], at: Int, look: Look) -> Bool {
+  any piece in builds { takes(piece, at, look) }
+}
+
+pub spec fn takes_nothing_twice(builds: [Build]) -> Bool {
+  every at: Size {
+    every look: Look { builds.count(piece => takes(piece, at, look)) <= 1 }
+  }
+}
+
+// The gaps that the combination would fill, if it were built after `earlier`.
+pub spec fn gain(gallery: Gallery, at: Int, earlier: [Build], combination: [Size]) -> Int {
+  gallery.looks.groups.keys().sum(look => {
+    is_left = is_missing(gallery, look) and not is_taken(earlier, at, look)
+    if is_left and has_look(gallery.product, combination, look) {
+      gaps_of(gallery, look)
+    } else {
+      0
+    }
+  })
+}
+
+// After `earlier`, no build of this product would fill more than this many gaps.
+pub spec fn gains_at_most(gallery: Gallery, at: Int, earlier: [Build], gaps: Int) -> Bool {
+  every combination: Combination {
+    if is_sold(gallery.product, combination) { gain(gallery, at, earlier, combination) <= gaps }
+  }
+}
+
+pub spec fn takes_all(gallery: Gallery, at: Int, builds: [Build]) -> Bool {
+  every look: Look {
+    if is_missing(gallery, look) { is_taken(builds, at, look) }
+  }
+}
+
+// No build of this product beats one of these at its turn, and only the budget leaves a picture.
+pub spec fn is_greedy(gallery: Gallery, at: Int, builds: [Build], budget: Size?) -> Bool {
+  (every turn, piece in builds { gains_at_most(gallery, at, builds[..turn], piece.gaps) })
+    and (budget is some(limit) and builds.size == limit or takes_all(gallery, at, builds))
+}
+
+// ## Choosing them
+
 // Each picture that's still to be taken, with the positions of the sold combinations that lack it.
 // Any of those can give it, and it fills one gap for each.
 type Wanted = Map<Look, List<Size>>
 
 fn wanted_by(gallery: Gallery, sold: [Combination]) -> Wanted {
+  proved require lists_all_sold(gallery.product, sold)
+  claim every look: Look { result.has(look) == is_missing(gallery, look) }
+  claim is_index(gallery, sold, result)
+
   var wanted: Wanted = Map()
   for look, _ in gallery.looks.groups {
     if gallery.has_gaps_in(look) { wanted[look] = [] }
   }
 
   for view in 0..gallery.product.views.size {
+    invariant every look: Look { wanted.has(look) == is_missing(gallery, look) }
+    invariant every look, lacking in wanted {
+      has_positions(
+        gallery.product,
+        sold,
+        if look.view < view { sold.size } else { 0 },
+        look,
+        lacking,
+      )
+    }
+
     if not gallery.product.views[view].is_required { continue }
     for at, combination in sold {
+      invariant every look: Look { wanted.has(look) == is_missing(gallery, look) }
+      invariant every look, lacking in wanted {
+        done = if look.view < view { sold.size } else if look.view == view { at } else { 0 }
+        has_positions(gallery.product, sold, done, look, lacking)
+      }
+
       look = look_of(gallery.product, view, combination)
       if edit wanted.get(look) is some(lacking) { lacking.push(at) }
     }
   }
 
+  proof counts_agree(gallery, sold)
   wanted
 }
 
 fn gains_from(wanted: Wanted, sold_count: Size) -> Gains {
+  claim result.amounts.size == sold_count and are_gains(wanted, result.amounts)
+
   var amounts = List.filled(sold_count, 0)
   for _, lacking in wanted {
     for at in lacking { amounts[at] += lacking.size }
@@ -57,11 +157,58 @@ fn build(
   edit wanted: Wanted,
   edit gains: Gains,
 ) -> Build {
+  proved require at < galleries.size and is_sold(galleries[at].product, combination)
+  proved require every look, lacking in wanted {
+    is_missing(galleries[at], look) and lacking.size == gaps_of(galleries[at], look)
+  }
+
+  proved require are_gains(wanted, gains.amounts)
+  claim result.gallery == at and is_sound(galleries, result)
+  claim result.gaps == worth(galleries[at].product, old wanted, combination)
+  claim every look: Look {
+    (old wanted).has(look) == (wanted.has(look) or takes(result, at, look))
+  }
+
+  claim every look, lacking in wanted {
+    (old wanted).get(look) == lacking and not takes(result, at, look)
+  }
+
+  claim gains.amounts.size == old gains.amounts.size and are_gains(wanted, gains.amounts)
+
   var pictures = List<Picture>(), completes = 0
   for view in 0..galleries[at].product.views.size {
+    invariant gains.amounts.size == old gains.amounts.size and are_gains(wanted, gains.amounts)
+    invariant every look, lacking in wanted {
+      (old wanted).get(look) == lacking
+        and not (look.view < view and has_look(galleries[at].product, combination, look))
+    }
+
+    invariant every look, _ in old wanted {
+      wanted.has(look) or any picture in pictures { picture.look == look }
+    }
+
+    invariant every picture in pictures {
+      picture.look.view < view
+        and has_look(galleries[at].product, combination, picture.look)
+        and (old wanted).has(picture.look)
+        and picture.gaps == gaps_of(galleries[at], picture.look)
+    }
+
+    invariant pictures.all_distinct(picture => picture.look)
+    invariant pictures.sum(picture => picture.gaps)
+        + worth(galleries[at].product, wanted, combination)
+      == worth(galleries[at].product, old wanted, combination)
+
     look = look_of(galleries[at].product, view, combination)
     lacking = wanted.swap_remove(look) else continue
-    for other in lacking { gains.lower(other, lacking.size) }
+    spec before = gains.amounts
+    for done, other in lacking {
+      invariant gains.amounts.size == before.size and every position, amount in gains.amounts {
+        amount == before[position] - lacking[..done].count_of(position) * lacking.size
+      }
+
+      gains.lower(other, lacking.size)
+    }
 
     completes += lacking.count(other => gains.amounts[other] == 0)
     pictures.push(Picture { look, gaps: lacking.size })
@@ -79,15 +226,38 @@ fn build(
 
 // Each build is the one that fills the most gaps after those before it, or the first such.
 pub fn plan_product(galleries: [Gallery], at: Size, budget: Size?) -> ProductPlan {
+  proved require at < galleries.size
+  claim every piece in result.builds {
+    piece.gallery == at and is_sound(galleries, piece) and piece.gaps > 0
+  }
+
+  claim takes_nothing_twice(result.builds)
+  claim is_greedy(galleries[at], at, result.builds, budget)
+
   sold = galleries[at].product.sold_combinations()
   var wanted = wanted_by(galleries[at], sold), gains = gains_from(wanted, sold.size)
   complete_now = gains.amounts.count(amount => amount == 0)
 
   var builds = List<Build>()
   while builds.size != budget {
+    invariant is_index(galleries[at], sold, wanted)
+      and is_what_is_left(galleries[at], at, builds, wanted)
+    invariant gains.amounts.size == sold.size and are_gains(wanted, gains.amounts)
+    invariant every piece in builds {
+      piece.gallery == at and is_sound(galleries, piece) and piece.gaps > 0
+    }
+
+    invariant takes_nothing_twice(builds)
+    invariant every turn, piece in builds {
+      gains_at_most(galleries[at], at, builds[..turn], piece.gaps)
+    }
+
     best = gains.best() else break
+    proof gains_are_true(galleries[at], at, sold, builds, wanted, gains.amounts)
+    prove gains_at_most(galleries[at], at, builds, gains.amounts[best])
     builds.push(build(galleries, at, sold[best], edit wanted, edit gains))
   }
 
+  proof no_gain_means_none_wanted(galleries[at], sold, wanted, gains.amounts)
   ProductPlan { builds, complete_now }
 }
