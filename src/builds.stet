@@ -2,7 +2,7 @@
 part builds_lemmas
 
 import ./gains { Gains }
-import ./gallery { Gallery }
+import ./gallery { Gallery, is_missing }
 import ./looks { Look, count_with_look, has_look, look_of }
 import ./product { Combination, Product, is_sold, lists_all_sold }
 
@@ -22,14 +22,6 @@ pub data Build {
 pub data ProductPlan { builds: List<Build>, complete_now: Int }
 
 // ## What a list of builds has to be
-
-// The picture is on the shooting list.
-pub spec fn is_missing(gallery: Gallery, look: Look) -> Bool {
-  gallery.looks.groups.has(look)
-    and gallery.product.views.get(look.view) is some(view)
-    and view.is_required
-    and not gallery.pictures.has(look)
-}
 
 pub spec fn gaps_of(gallery: Gallery, look: Look) -> Int {
   count_with_look(gallery.product, gallery.looks.sold, look)

@@ -128,7 +128,19 @@ pub fn Gallery.has_gaps_in(self, look: Look) -> Bool {
   @product.views[look.view].is_required and not @pictures.has(look)
 }
 
-pub fn Gallery.missing_count(self) -> Int { @looks.groups.count((look, _) => @has_gaps_in(look)) }
+// The picture is on the shooting list.
+pub spec fn is_missing(gallery: Gallery, look: Look) -> Bool {
+  gallery.looks.groups.has(look)
+    and gallery.product.views.get(look.view) is some(view)
+    and view.is_required
+    and not gallery.pictures.has(look)
+}
+
+pub fn Gallery.missing_count(self) -> Int {
+  claim result == @looks.groups.keys().count(look => is_missing(self, look))
+
+  @looks.groups.count((look, _) => @has_gaps_in(look))
+}
 
 pub fn Gallery.gap_count(self) -> Int {
   var count = 0

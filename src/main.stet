@@ -7,11 +7,11 @@ import printf
 import system
 import tasks
 import ./catalog { Entry }
-import ./gallery { Assignment, Gallery, are_rejections_of, assign }
+import ./gallery { Assignment, Gallery, are_galleries_of, are_rejections_of, assign }
 import ./images { has_no_empty_tag }
 import ./json_report
 import ./media
-import ./plan { Plan, plan_shoot, products_to_plan }
+import ./plan { Plan, is_plan_for, plan_shoot, products_to_plan }
 import ./rules { is_report_on }
 import ./services
 import ./shooting { Shot, shooting_list }
@@ -64,6 +64,18 @@ claim before print_report(assignment, shots, _) {
           assignment.galleries.map(gallery => gallery.product),
           library,
         )
+    }
+  }
+}
+
+// So is a plan, and it's for just the products and the budget that were asked for.
+claim before print_plan(galleries, planned, options) {
+  any services.fetch_products(_) returned products {
+    any services.fetch_images(_) returned library {
+      ids = options.products
+      asked_for = products.filter(product => ids.is_empty() or ids.has(product.id))
+      are_galleries_of(galleries, asked_for, library)
+        and is_plan_for(planned, galleries, options.builds?.limit)
     }
   }
 }

@@ -1,9 +1,15 @@
 // The builds for all products, under one budget. One product's builds make no difference to
 // another's, so each is planned by itself, and only its own combinations are in memory meanwhile.
+part plan_lemmas
+
 import json { Json }
-import ./builds { Build, plan_product }
-import ./gallery { Gallery }
-import ./product { Product }
+import ./builds {
+  Build, gain, gains_at_most, is_greedy, is_sound, is_taken, plan_product, takes, takes_all,
+  takes_nothing_twice,
+}
+import ./gallery { Gallery, is_missing }
+import ./looks { Look }
+import ./product { Combination, Product }
 
 // A number of pictures, and the gaps that they fill.
 pub data Tally is Json { pictures: Int, gaps: Int }
@@ -17,6 +23,14 @@ pub data UnknownProducts { ids: List<Text> }
 
 // The products with these ids, in the catalog's order, or all of them if there are no ids.
 pub fn products_to_plan(products: [Product], ids: [Text]) -> List<Product> {
+  claim succeeds == every id in ids {
+    any product in products { product.id == id }
+  }
+
+  claim if succeeds {
+    identical(result, products.filter(product => ids.is_empty() or ids.has(product.id)))
+  }
+
   named = Set.of(ids)
   unknown = named.difference(Set.of(products.map(product => product.id)))
   if not unknown.is_empty() { fail UnknownProducts { ids: unknown.keys().sorted() } }
@@ -39,18 +53,54 @@ fn left_after(builds: [Build], galleries: [Gallery]) -> Tally {
   }
 }
 
+// At its turn, no build of any product would have filled more gaps.
+pub spec fn has_best_first(galleries: [Gallery], builds: [Build]) -> Bool {
+  every turn, build in builds {
+    every at, gallery in galleries { gains_at_most(gallery, at, builds[..turn], build.gaps) }
+  }
+}
+
+// Rules 9 to 11 of NOTES.md, but for how the plans for two budgets compare.
+pub spec fn is_plan_for(plan: Plan, galleries: [Gallery], budget: Size?) -> Bool {
+  (every build in plan.builds { is_sound(galleries, build) and build.gaps > 0 })
+    and takes_nothing_twice(plan.builds)
+    and plan.left.pictures + plan.builds.sum(build => build.pictures.size) == galleries.sum(
+      gallery => gallery.looks.groups.keys().count(look => is_missing(gallery, look))
+    )
+    and has_best_first(galleries, plan.builds)
+    and (if budget is some(limit) { plan.builds.size <= limit })
+    and (budget is some(limit) and plan.builds.size == limit
+      or every at, gallery in galleries { takes_all(gallery, at, plan.builds) })
+}
+
 pub fn plan_shoot(galleries: [Gallery], budget: Size?) -> Plan {
+  claim is_plan_for(result, galleries, budget)
+
   var builds = List<Build>(), now = 0
   for at in 0..galleries.size {
+    invariant every build in builds {
+      build.gallery < at and is_sound(galleries, build) and build.gaps > 0
+    }
+
+    invariant takes_nothing_twice(builds)
+    invariant every earlier in 0..at {
+      is_greedy(galleries[earlier], earlier, builds_of(builds, earlier), budget)
+    }
+
     planned = plan_product(galleries, at, budget)
+    proof one_more_product(builds, planned.builds, at)
     now += planned.complete_now
     builds.append(take planned.builds)
   }
 
   // No build fills more than its product's last did, and the sort is stable. So each product's
   // builds keep their order, and ties go to the earlier product.
+  spec unsorted = builds
   builds.sort_by(build => -build.gaps)
+  spec ranked = builds
+  prove takes_nothing_twice(ranked)
   if budget is some(limit) { builds.truncate(limit) }
+  proof ranking_is_greedy(galleries, unsorted, ranked, builds, budget)
 
   complete = Complete {
     now,

@@ -1,6 +1,6 @@
 // The pictures to take. Each gap has exactly one look, and only a picture of that look fills it. So
 // one shot for each look with gaps is the shortest list there is, and no search is needed.
-import ./gallery { Gallery }
+import ./gallery { Gallery, is_missing }
 import ./looks { Look, count_with_look, has_look }
 import ./product { Combination, Product, is_sold }
 
@@ -79,6 +79,22 @@ pub spec fn is_shooting_list(shots: [Shot], galleries: [Gallery]) -> Bool {
     and has_no_repeats(shots)
     and (every at in 1..shots.size { shots[at - 1].gaps_filled >= shots[at].gaps_filled })
     and fills_every_gap(shots, galleries)
+}
+
+// A plan is made from the missing pictures, without this list. They're the same pictures.
+pub proof fn lists_what_is_missing(shots: [Shot], galleries: [Gallery], at: Size, look: Look) {
+  require is_shooting_list(shots, galleries), at < galleries.size
+  claim is_proposed(shots, at, look) == is_missing(galleries[at], look)
+
+  if galleries[at].looks.groups.get(look) is some(group) {
+    prove is_sold(galleries[at].product, group.sample)
+      and has_look(galleries[at].product, group.sample, look)
+    prove every other: Look {
+      if other.view == look.view and has_look(galleries[at].product, group.sample, other) {
+        other == look
+      }
+    }
+  }
 }
 
 // Shots that fill as many gaps as each other stay in the catalog's order.

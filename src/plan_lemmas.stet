@@ -1,0 +1,105 @@
+// Steps in the proofs of plan.stet.
+part of plan
+
+spec fn builds_of(builds: [Build], at: Int) -> [Build] {
+  builds.filter(build => build.gallery == at)
+}
+
+proof fn one_more_product(builds: [Build], more: [Build], at: Size) {
+  require every build in builds { build.gallery < at }
+  require every build in more { build.gallery == at }
+  require takes_nothing_twice(builds), takes_nothing_twice(more)
+  claim takes_nothing_twice(builds + more)
+  claim identical(builds_of(builds + more, at), more)
+  claim every earlier in 0..at {
+    identical(builds_of(builds + more, earlier), builds_of(builds, earlier))
+  }
+}
+
+spec fn is_ranked(builds: [Build]) -> Bool {
+  every later in 0..builds.size {
+    every earlier in 0..later { builds[earlier].gaps >= builds[later].gaps }
+  }
+}
+
+proof fn gains_only_fall(gallery: Gallery, at: Int, few: [Build], more: [Build], gaps: Int) {
+  require every build in few {
+    any other in more { identical(other, build) }
+  }
+
+  require gains_at_most(gallery, at, few, gaps)
+  claim gains_at_most(gallery, at, more, gaps)
+
+  prove every look: Look {
+    if is_taken(few, at, look) { is_taken(more, at, look) }
+  }
+
+  prove every combination: Combination {
+    gain(gallery, at, more, combination) <= gain(gallery, at, few, combination)
+  }
+}
+
+// The product's builds that fill more gaps than this turn's have all been made. Its next one, if it
+// has one, was the best that it had left. If not, it has nothing left, as the budget isn't spent.
+proof fn no_product_does_better(
+  gallery: Gallery,
+  at: Int,
+  unsorted: [Build],
+  ranked: [Build],
+  budget: Size?,
+  turn: Int,
+) {
+  require is_permutation(ranked, unsorted), is_ranked(ranked)
+  require is_greedy(gallery, at, builds_of(unsorted, at), budget)
+  require 0 <= turn < ranked.size, ranked[turn].gaps > 0, if budget is some(limit) { turn < limit }
+  claim gains_at_most(gallery, at, ranked[..turn], ranked[turn].gaps)
+
+  own = builds_of(unsorted, at)
+  gaps = ranked[turn].gaps
+  permutation_has_same_items(ranked, unsorted)
+  prove every build in own {
+    if build.gaps > gaps {
+      any other in ranked[..turn] { identical(other, build) }
+    }
+  }
+
+  if own.find_where(build => build.gaps <= gaps) is some(next) {
+    gains_only_fall(gallery, at, own[..next], ranked[..turn], gaps)
+  } else {
+    prove own.size <= unsorted.count(build => build.gaps > gaps)
+    prove ranked[turn..].count(build => build.gaps > gaps) == 0
+    prove ranked.count(build => build.gaps > gaps) <= turn
+    prove own.size <= turn
+    prove every combination: Combination { gain(gallery, at, own, combination) == 0 }
+    gains_only_fall(gallery, at, own, ranked[..turn], gaps)
+  }
+}
+
+proof fn ranking_is_greedy(
+  galleries: [Gallery],
+  unsorted: [Build],
+  ranked: [Build],
+  kept: [Build],
+  budget: Size?,
+) {
+  require is_permutation(ranked, unsorted),
+    is_ranked(ranked),
+    every build in ranked { build.gaps > 0 }
+  require every at, gallery in galleries { is_greedy(gallery, at, builds_of(unsorted, at), budget) }
+  require identical(
+    kept,
+    if budget is some(limit) and limit < ranked.size { ranked[..limit] } else { ranked },
+  )
+  claim has_best_first(galleries, kept)
+  claim budget is some(limit) and kept.size == limit
+    or every at, gallery in galleries { takes_all(gallery, at, kept) }
+
+  prove every turn, build in kept {
+    every at, gallery in galleries { gains_at_most(gallery, at, kept[..turn], build.gaps) }
+  } by {
+    no_product_does_better(gallery, at, unsorted, ranked, budget, turn)
+    prove identical(kept[..turn], ranked[..turn])
+  }
+
+  permutation_has_same_items(ranked, unsorted)
+}
