@@ -234,12 +234,7 @@ pub fn plan_product(galleries: [Gallery], at: Size, budget: Size?) -> ProductPla
   while builds.size != budget {
     invariant is_index(galleries[at], sold, wanted)
       and is_what_is_left(galleries[at], at, builds, wanted)
-    invariant gains.amounts.size == sold.size and are_gains(wanted, gains.amounts)
-    invariant every piece in builds {
-      piece.gallery == at and is_sound(galleries, piece) and piece.gaps > 0
-    }
 
-    invariant takes_nothing_twice(builds)
     invariant every turn, piece in builds {
       gains_at_most(galleries[at], at, builds[..turn], piece.gaps)
     }

@@ -8,7 +8,6 @@ import ./builds {
   takes_nothing_twice,
 }
 import ./gallery { Gallery, is_missing }
-import ./looks { Look }
 import ./product { Combination, Product }
 
 // A number of pictures, and the gaps that they fill.

@@ -29,14 +29,6 @@ proof fn gains_only_fall(gallery: Gallery, at: Int, few: [Build], more: [Build],
 
   require gains_at_most(gallery, at, few, gaps)
   claim gains_at_most(gallery, at, more, gaps)
-
-  prove every look: Look {
-    if is_taken(few, at, look) { is_taken(more, at, look) }
-  }
-
-  prove every combination: Combination {
-    gain(gallery, at, more, combination) <= gain(gallery, at, few, combination)
-  }
 }
 
 // The product's builds that fill more gaps than this turn's have all been made. Its next one, if it
@@ -56,7 +48,6 @@ proof fn no_product_does_better(
 
   own = builds_of(unsorted, at)
   gaps = ranked[turn].gaps
-  permutation_has_same_items(ranked, unsorted)
   prove every build in own {
     if build.gaps > gaps {
       any other in ranked[..turn] { identical(other, build) }
@@ -68,9 +59,7 @@ proof fn no_product_does_better(
   } else {
     prove own.size <= unsorted.count(build => build.gaps > gaps)
     prove ranked[turn..].count(build => build.gaps > gaps) == 0
-    prove ranked.count(build => build.gaps > gaps) <= turn
-    prove own.size <= turn
-    prove every combination: Combination { gain(gallery, at, own, combination) == 0 }
+    prove own.size <= turn  // So it wasn't the budget that ended this product's plan.
     gains_only_fall(gallery, at, own, ranked[..turn], gaps)
   }
 }

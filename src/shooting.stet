@@ -87,8 +87,6 @@ pub proof fn lists_what_is_missing(shots: [Shot], galleries: [Gallery], at: Size
   claim is_proposed(shots, at, look) == is_missing(galleries[at], look)
 
   if galleries[at].looks.groups.get(look) is some(group) {
-    prove is_sold(galleries[at].product, group.sample)
-      and has_look(galleries[at].product, group.sample, look)
     prove every other: Look {
       if other.view == look.view and has_look(galleries[at].product, group.sample, other) {
         other == look
