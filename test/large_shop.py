@@ -1,11 +1,14 @@
 #!/usr/bin/env python3
 """Runs the built program over real HTTP, on a shop with millions of combinations."""
+import gc
 import json
 import os
 import subprocess
 import threading
 from http.server import BaseHTTPRequestHandler, ThreadingHTTPServer
 from urllib.parse import parse_qs, urlsplit
+
+gc.disable()  # The collector makes reading long JSON several times slower.
 
 PAGE_SIZE = 1000
 LEGS, LAYOUTS, FILLINGS = 10, 25, 4
