@@ -1,6 +1,6 @@
 # Missing Furniture Photos
 
-Joins the combinations that a furniture catalog sells to a library of tagged images. It prints each product's gallery, the images that would mislead shoppers, and a shooting list. It changes nothing in either service.
+Joins the combinations that a furniture catalog sells to a library of tagged images. It prints each product's gallery, the images that would mislead shoppers, and a shooting list. With `--plan`, it prints the pieces to build for those pictures instead. It changes nothing in either service.
 
 A picture stands for every combination that agrees with it in what can be seen, so one fabric close-up serves every leg finish, and a front view serves just one. A *gap* is one required view of one sold combination that has no picture. The shooting list is the fewest pictures that fill every gap, with those that fill the most first.
 
@@ -17,7 +17,29 @@ The first run prints [demo/report.txt](demo/report.txt). The second prints the s
 
 If a service needs a bearer token, set CATALOG_TOKEN or MEDIA_TOKEN.
 
-The exit code is 0 after a report, even one with gaps. It's 1 if a service can't be read or its data is invalid, 2 for a wrong option or setting, and 3 if the output couldn't be written. A pipe that's closed early, as by `head`, ends it with 141.
+The exit code is 0 after a report or a plan, even one with gaps. It's 1 if a service can't be read or its data is invalid, 2 for a wrong option or setting, and 3 if the output couldn't be written. A pipe that's closed early, as by `head`, ends it with 141.
+
+## Planning the shoot
+`--plan` prints a plan for the studio in place of the report. A *build* is one sold combination of one product, and can give any picture on the shooting list whose visible options it has. A combination is *complete* when it has a picture in every required view. For demo/, the full plan is [demo/plan.txt](demo/plan.txt), and `tmp/main --plan --builds 2` prints:
+
+    Plan: 2 builds for 5 pictures to fill 11 gaps
+      1. harbor-sofa revision B (fabric=velvet, legs=oak, layout=corner): 8 gaps
+           leg-detail (legs=oak): 5 gaps
+           close-up (fabric=velvet): 2 gaps
+           front (fabric=velvet, legs=oak, layout=corner): 1 gap
+      2. harbor-sofa revision B (fabric=leather, legs=oak, layout=straight): 3 gaps
+           close-up (fabric=leather): 2 gaps
+           front (fabric=leather, legs=oak, layout=straight): 1 gap
+    Left: 3 pictures to fill 3 gaps
+    Complete combinations: 0 now, 5 after this plan, of 8
+
+Builds are chosen one at a time, until no picture is left. The next is the one whose pictures fill the most gaps, counting only those that no earlier build gives, and all of those are taken on it. Ties go to the earlier product in the catalog, and then to the earlier combination. **This rule needn't find the fewest builds possible.** A build lists its pictures with the most gaps first, and ties in the catalog's order of views. Optional views play no part.
+
+- **`--builds N`** stops after N builds at most, for all products together. N is a whole number, 0 or more.
+- **`--product ID`** limits the plan and all of its counts to that product, and may be given several times. Both services are still read and checked in full. An id that isn't in the catalog gives exit code 2.
+- **`--json`** prints one object. `builds` lists each build's `product`, `revision`, `options`, `gaps` and `pictures`, and each picture has `view`, `shows` and `gaps`. `left` has `pictures` and `gaps`, and `complete` has `now`, `after` and `of`.
+
+A bad N, or `--builds` or `--product` without `--plan`, gives exit code 2 before any service is called.
 
 ## The services
 Both send pages of the form `{"items": […], "next": "abc"}`. The next page is fetched with `?cursor=abc`, until `next` is null or the empty text. Every page must have `next`, and one without it fails the run.
@@ -38,7 +60,7 @@ A combination fits `{"fabric": ["linen", "velvet"], "legs": ["oak"]}` if it has 
 A tag that's null or the empty text is treated as if it were absent, even for an option that the product doesn't have. So are a null `tags` and a null `options`. Any other text is a name, even a space. A tag of another type, such as a number or a list, fails the run, and the error gives the image's id if it has one.
 
 ## What's proved
-The proofs start from the pages once their JSON has been decoded, and end at the galleries, rejections and shots that are handed over for printing. They hold for any catalog and library. [src/rules.stet](src/rules.stet) states the main ones, and src/main.stet ties them to what's printed.
+The proofs start from the pages once their JSON has been decoded, and end at the galleries, rejections, shots and builds that are handed over for printing. They hold for any catalog and library. [src/rules.stet](src/rules.stet) states the main ones for the report and [src/plan.stet](src/plan.stet) those for the plan, and src/main.stet ties them to what's printed.
 
 **The catalog**
 - A combination is taken as sold exactly when the table above says so, and a view shows exactly the options that it names.
@@ -57,19 +79,38 @@ The proofs start from the pages once their JSON has been decoded, and end at the
 - No shot is listed twice, or repeats a usable image in the library.
 - A shot's count of gaps is the number of sold combinations that it stands for, and the shots are in descending order of that. The counts of combinations for a product and for a picture are right too.
 
+**The plan**
+- It's for exactly the products that were named, or for all if none was, and has no more builds than the budget.
+- Every build is a combination that's sold, fills at least one gap, and has what each of its pictures shows.
+- Every picture in it is on the shooting list, with the same count of gaps, and none is taken twice. A build's gaps are the sum of its pictures'.
+- The pictures that are taken and the count of those left add up to the whole list. Unless the budget is used up, every picture is taken.
+- At a build's turn, no sold combination of any planned product would have filled more gaps.
+
 **The services**
-- A report is only printed after each service has sent a page whose `next` is there and is null or empty, with no page given up on. It's worked out from every item of every page that was read.
+- A report or a plan is only printed after each service has sent a page whose `next` is there and is null or empty, with no page given up on. It's worked out from every item of every page that was read.
 - No two products or images in a report have the same id.
 
 ## What's only tested
 - **Decoding the pages, and writing the reports.** Both reports are compared in full with a plain model's on random shops, including products with no options or views, and options with one value or none. The images' unset tags are sent absent, null and empty at random. Other tests check that decoding tells a null `next` from a missing one, and that an error names the malformed image or product.
 - **Some of what the reports say,** by the same comparison: a gallery's total of gaps, which of an image's flaws is named, the order of views and of tied shots, and which hidden options a shot is given.
+- **The rest of the plan.** That a bigger budget only adds builds at the end, how ties are broken, the order of a build's pictures, the count of gaps that are left, the counts of complete combinations, reading the options, and writing the plan. Plans for random shops are compared in full with a plain model's, with and without a budget and named products. Another test adds a plan's pictures to the library, and checks that what's then complete and left is what the plan said.
 - **The calls.** That each page is asked for from the right service by the right cursor, that reading stops at a repeated id or after 1,000 empty pages in a row, and that healthy services do get a report. So are retries, the limits on a page's time and size, that redirects aren't followed, and where tokens are sent. These run against fake services, with failures on any page of either one, and with simulated faults.
-- **Size.** A script runs the built program over real HTTP on three million combinations, and products with many rules are tried with their options in several orders. Nothing proves that a run ends or fits in memory. Indexes and sums that the compiler can't prove safe are checked as it runs, and would stop it with exit code 101.
+- **Size.** A script runs the built program over real HTTP on three million combinations, and plans 20 builds at ten million. Products with many rules are tried with their options in several orders. Nothing proves that a run ends or fits in memory. Indexes and sums that the compiler can't prove safe are checked as it runs, and would stop it with exit code 101.
 
 Nothing can check that an image's tags are true to the picture, or that the catalog is right about what a view shows.
 
 ## Size
 The program is meant for at most 10 million combinations in a product, though it doesn't refuse more. One product's sold combinations are all in memory at once. A product with 10 million took 2 s and 900 MB, and one with 40 million took 8 s and 3.5 GB. Each different picture that a view could need is kept too, for all products: 10 million of those took 15 s and 4 GB.
 
-Combinations are built an option at a time, in the catalog's order, looking one rule ahead. So a product with few on sale can still take minutes and gigabytes, if its first options limit each other only through a chain of later ones. To avoid that, list the options that decide others first.
+Products are planned one at a time too. These plans were measured with an empty library:
+
+| Combinations | Missing pictures | Required views | Plan | Time | Memory |
+|-|-|-|-|-|-|
+| 1 million | 100,120 | 4 | full, 100,000 builds | 1 s | 210 MB |
+| 961,100 | 100,894 | 49 | full, 12,193 builds | 7 s | 580 MB |
+| 1 million, in 50,000 products | 100,000 | 1 | full, 100,000 builds | 1 s | 240 MB |
+| 10 million | 100,120 | 4 | 20 builds, or all 100,000 | 8 s | 1.7 GB |
+| 10 million | 10 million | 3 | 20 builds | 12 s | 5.1 GB |
+| 10 million | 10 million | 3 | full, 10 million builds | 34 s | 6.5 GB |
+
+Combinations are listed an option at a time, in the catalog's order, looking one rule ahead. So a product with few on sale can still take minutes and gigabytes, if its first options limit each other only through a chain of later ones. To avoid that, list the options that decide others first.
