@@ -36,3 +36,4 @@ None.
 - A plan's counts have commas, as the report's do, even in its last line. The builds are numbered without them, as the shots are.
 - Every sold combination of a product with no required view is complete already.
 - An unknown `--product` is only found once both services have been read, so a service's failure comes first. The error names every unknown id.
+- A budget is written in digits alone, and may be of any size. If `--builds` is given twice, the last one counts.
