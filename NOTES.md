@@ -1,7 +1,7 @@
 # Notes
 
 ## Open questions
-None.
+- **May a sample be photographed if its combination isn't sold?** A velvet sofa on steel legs could give the velvet close-up, and a sample is to take every picture whose visible options it has. But rule 2 forbids it, so for now such a sample takes nothing. To allow it, rule 2 would have to be about what a picture shows.
 
 ## Rules that must always hold
 1. A shopper is never shown a picture of another product or design revision, or one in which a visible option differs from what they chose.
@@ -13,8 +13,9 @@ None.
 7. A tag that's absent, null or empty gives the same report or plan, and never counts as a match.
 8. I get a report or a plan only after each service has said outright that its page is the last.
 9. Every build is a combination that's sold, and really has what each of its pictures shows.
-10. Each picture on the shooting list, for the products planned, is taken on exactly one build or counted as left, and no other picture is. With no budget, none is left.
+10. Each picture on the shooting list, for the products planned, is taken on exactly one sample or build, or counted as left, and no other picture is. With no budget, none is left.
 11. No other build would fill more gaps than the one that's chosen next, and a bigger budget only adds builds at the end.
+12. A sample really has what each of its pictures shows, and never uses up the budget.
 
 ## Other rules
 - Names and revisions are compared exactly, including case. Revisions have no order, so a newer one is rejected like an older one.
@@ -37,3 +38,6 @@ None.
 - Every sold combination of a product with no required view is complete already.
 - An unknown `--product` is only found once both services have been read, so a service's failure comes first. The error names every unknown id.
 - A budget is written in digits alone, and may be of any size. If `--builds` is given twice, the last one counts.
+- A sample that isn't sold takes no picture, by rule 2. The plan is made without it, and a line on standard error says so.
+- A sample is malformed if it has no colon, or a part with no `=`, as after a last comma. An empty id, name or value is looked up like any other.
+- A service's failure comes before a sample that doesn't fit the catalog, and so does an unknown `--product`. The error is for the first such sample, and names one fault: its product, or else its first unknown option, or else the first option in the catalog's order that's left out or has an unknown value.
