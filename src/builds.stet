@@ -1,10 +1,12 @@
-// Chooses the pieces of one product to build, and the pictures to take on each.
+// Chooses the pieces of one product to build, and the pictures to take on each of those and on its
+// samples.
 part builds_lemmas
 
 import ./gains { Gains }
 import ./gallery { Gallery, is_missing }
 import ./looks { Look, count_with_look, has_look, look_of }
 import ./product { Combination, Product, is_sold, lists_all_sold }
+import ./showroom { Sample }
 
 pub data Picture { look: Look, gaps: Int }
 
@@ -18,8 +20,11 @@ pub data Build {
   completes: Int,
 }
 
-// `complete_now` counts the combinations that lack no picture, before anything is built.
-pub data ProductPlan { builds: List<Build>, complete_now: Int }
+// A sample that takes some pictures. `turn` is its position among all the samples that were given.
+pub data UsedSample { turn: Size, piece: Build }
+
+// `complete_now` counts the combinations that lack no picture, before any is taken.
+pub data ProductPlan { samples: List<UsedSample>, builds: List<Build>, complete_now: Int }
 
 // ## What a list of builds has to be
 
@@ -216,8 +221,34 @@ fn build(
   }
 }
 
-// Each build is the one that fills the most gaps after those before it, or the first such.
-pub fn plan_product(galleries: [Gallery], at: Size, budget: Size?) -> ProductPlan {
+// The product's own samples each take what they can, in turn. One that isn't sold may have all that
+// a picture shows, but the studio is never asked to photograph it (rule 2 of NOTES.md).
+fn use_samples(
+  galleries: [Gallery],
+  at: Size,
+  showroom: [Sample],
+  edit wanted: Wanted,
+  edit gains: Gains,
+) -> List<UsedSample> {
+  subject = galleries[at].product
+  var used = List<UsedSample>()
+  for turn, sample in showroom {
+    if sample.product != subject.id or not subject.sells(sample.combination) { continue }
+    piece = build(galleries, at, sample.combination, edit wanted, edit gains)
+    if not piece.pictures.is_empty() { used.push(UsedSample { turn, piece }) }
+  }
+
+  used
+}
+
+// The samples come first. Then each build is the one that fills the most gaps after those before
+// it, or the first such.
+pub fn plan_product(
+  galleries: [Gallery],
+  at: Size,
+  showroom: [Sample],
+  budget: Size?,
+) -> ProductPlan {
   proved require at < galleries.size
   claim every piece in result.builds {
     piece.gallery == at and is_sound(galleries, piece) and piece.gaps > 0
@@ -229,6 +260,7 @@ pub fn plan_product(galleries: [Gallery], at: Size, budget: Size?) -> ProductPla
   sold = galleries[at].product.sold_combinations()
   var wanted = wanted_by(galleries[at], sold), gains = gains_from(wanted, sold.size)
   complete_now = gains.amounts.count(amount => amount == 0)
+  samples = use_samples(galleries, at, showroom, edit wanted, edit gains)
 
   var builds = List<Build>()
   while builds.size != budget {
@@ -246,5 +278,5 @@ pub fn plan_product(galleries: [Gallery], at: Size, budget: Size?) -> ProductPla
   }
 
   proof no_gain_means_none_wanted(galleries[at], sold, wanted, gains.amounts)
-  ProductPlan { builds, complete_now }
+  ProductPlan { samples, builds, complete_now }
 }

@@ -124,7 +124,11 @@ fn run(options: Options) {
     }
 
     galleries = assign(chosen, library).galleries
-    return print_plan(galleries, plan_shoot(galleries, options.builds?.limit), options) catch e {
+    return print_plan(
+      galleries,
+      plan_shoot(galleries, [], options.builds?.limit),
+      options,
+    ) catch e {
       fail Failure { cause: :lost_output, message: "the plan is incomplete: {e}" }
     }
   }

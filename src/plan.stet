@@ -4,11 +4,12 @@ part plan_lemmas
 
 import json { Json }
 import ./builds {
-  Build, gain, gains_at_most, is_greedy, is_sound, is_taken, plan_product, takes, takes_all,
-  takes_nothing_twice,
+  Build, UsedSample, gain, gains_at_most, is_greedy, is_sound, is_taken, plan_product, takes,
+  takes_all, takes_nothing_twice,
 }
 import ./gallery { Gallery, is_missing }
 import ./product { Combination, Product }
+import ./showroom { Sample }
 
 // A number of pictures, and the gaps that they fill.
 pub data Tally is Json { pictures: Int, gaps: Int }
@@ -16,7 +17,7 @@ pub data Tally is Json { pictures: Int, gaps: Int }
 // How many of the sold combinations have a picture in every required view.
 pub data Complete is Json { now: Int, after: Int, of: Int }
 
-pub data Plan { builds: List<Build>, left: Tally, complete: Complete }
+pub data Plan { samples: List<UsedSample>, builds: List<Build>, left: Tally, complete: Complete }
 
 pub data UnknownProducts { ids: List<Text> }
 
@@ -37,15 +38,15 @@ pub fn products_to_plan(products: [Product], ids: [Text]) -> List<Product> {
   products.filter(product => ids.is_empty() or named.has(product.id))
 }
 
-pub fn taken_on(builds: [Build]) -> Tally {
+pub fn taken_on(samples: [UsedSample], builds: [Build]) -> Tally {
   Tally {
-    pictures: builds.sum(build => build.pictures.size),
-    gaps: builds.sum(build => build.gaps),
+    pictures: samples.sum(used => used.piece.pictures.size)
+      + builds.sum(build => build.pictures.size),
+    gaps: samples.sum(used => used.piece.gaps) + builds.sum(build => build.gaps),
   }
 }
 
-fn left_after(builds: [Build], galleries: [Gallery]) -> Tally {
-  taken = taken_on(builds)
+fn left_after(taken: Tally, galleries: [Gallery]) -> Tally {
   Tally {
     pictures: galleries.sum(gallery => gallery.missing_count()) - taken.pictures,
     gaps: galleries.sum(gallery => gallery.gap_count()) - taken.gaps,
@@ -72,10 +73,10 @@ pub spec fn is_plan_for(plan: Plan, galleries: [Gallery], budget: Size?) -> Bool
       or every at, gallery in galleries { takes_all(gallery, at, plan.builds) })
 }
 
-pub fn plan_shoot(galleries: [Gallery], budget: Size?) -> Plan {
+pub fn plan_shoot(galleries: [Gallery], showroom: [Sample], budget: Size?) -> Plan {
   claim is_plan_for(result, galleries, budget)
 
-  var builds = List<Build>(), now = 0
+  var samples = List<UsedSample>(), builds = List<Build>(), now = 0
   for at in 0..galleries.size {
     invariant every build in builds {
       build.gallery < at and is_sound(galleries, build) and build.gaps > 0
@@ -86,11 +87,14 @@ pub fn plan_shoot(galleries: [Gallery], budget: Size?) -> Plan {
       is_greedy(galleries[earlier], earlier, builds_of(builds, earlier), budget)
     }
 
-    planned = plan_product(galleries, at, budget)
+    planned = plan_product(galleries, at, showroom, budget)
     proof one_more_product(builds, planned.builds, at)
     now += planned.complete_now
+    samples.append(take planned.samples)
     builds.append(take planned.builds)
   }
+
+  samples.sort_by(used => used.turn)
 
   // No build fills more than its product's last did, and the sort is stable. So each product's
   // builds keep their order, and ties go to the earlier product.
@@ -103,9 +107,9 @@ pub fn plan_shoot(galleries: [Gallery], budget: Size?) -> Plan {
 
   complete = Complete {
     now,
-    after: now + builds.sum(build => build.completes),
+    after: now + samples.sum(used => used.piece.completes) + builds.sum(build => build.completes),
     of: galleries.sum(gallery => gallery.looks.sold_count),
   }
 
-  Plan { left: left_after(builds, galleries), builds, complete }
+  Plan { left: left_after(taken_on(samples, builds), galleries), samples, builds, complete }
 }

@@ -73,6 +73,19 @@ pub spec fn is_sold(product: Product, combination: [Size]) -> Bool {
     and not breaks_a_rule(product, combination)
 }
 
+pub fn Product.sells(self, combination: [Size]) -> Bool {
+  claim result == is_sold(self, combination)
+
+  if combination.size != @options.size { return false }
+  for option, value in combination {
+    if value >= @options[option].values.size { return false }
+  }
+
+  not @exclusions.any(exclusion => exclusion.conditions.all(condition => {
+    combination.get(condition.option) is some(value) and condition.values.has(value)
+  }))
+}
+
 // The list has everything that's sold, each just once, and nothing else. So it can be counted.
 pub spec fn lists_all_sold(product: Product, list: [Combination]) -> Bool {
   list.all_distinct(combination => combination)

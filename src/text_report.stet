@@ -76,7 +76,8 @@ pub fn write<E>(assignment: Assignment, shots: [Shot], line: fn(Str) fails E) {
 
 pub fn write_plan<E>(galleries: [Gallery], planned: Plan, line: fn(Str) fails E) {
   builds = planned.builds
-  line("Plan: {builds.size.with_noun("build", "builds")} for {pictures_to_fill(taken_on(builds))}")
+  taken = taken_on(planned.samples, builds)
+  line("Plan: {builds.size.with_noun("build", "builds")} for {pictures_to_fill(taken)}")
   for at, build in builds {
     subject = galleries[build.gallery].product
     piece = with_choices(title(subject), subject.choices(build.combination))
