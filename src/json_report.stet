@@ -127,8 +127,18 @@ pub fn write<E>(assignment: Assignment, shots: [Shot], add: fn([u8]) fails E) {
   add("\}\n")
 }
 
-pub fn write_plan<E>(galleries: [Gallery], planned: Plan, add: fn([u8]) fails E) {
+pub fn write_plan<E>(
+  galleries: [Gallery],
+  planned: Plan,
+  lists_samples: Bool,
+  add: fn([u8]) fails E,
+) {
   add("\{")
+  if lists_samples {
+    write_list("samples", planned.samples, used => build_entry(used.piece, galleries), add)
+    add(",")
+  }
+
   write_list("builds", planned.builds, build => build_entry(build, galleries), add)
   add(",\"left\":{json.encode(planned.left)},\"complete\":{json.encode(planned.complete)}\}\n")
 }

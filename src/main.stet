@@ -15,6 +15,7 @@ import ./plan { Plan, is_plan_for, plan_shoot, products_to_plan }
 import ./rules { is_report_on }
 import ./services
 import ./shooting { Shot, shooting_list }
+import ./showroom { Description, find_samples }
 import ./text_report
 
 // Any whole number will do. One that's too large for a Size is more builds than any plan can have.
@@ -32,15 +33,19 @@ Budget is FromText {
 // Finds misleading and missing furniture photos. Set CATALOG_URL and MEDIA_URL to the services'
 // addresses, and CATALOG_TOKEN and MEDIA_TOKEN if they need bearer tokens.
 data Options {
-  json: Bool,            // print the report or the plan as JSON
-  plan: Bool,            // print the pieces to build and their pictures, in place of the report
-  builds: Budget?,       // stop the plan after N builds at most
+  json: Bool,  // print the report or the plan as JSON
+  plan: Bool,  // print the pieces to build and their pictures, in place of the report
+  builds: Budget?,  // stop the plan after N builds at most
   products: List<Text>,  // plan only this product, and any others that are named
+  samples: List<Description>,  // first use this showroom piece, as ID:OPTION=VALUE,...
 }
   where plan or builds is none, "--builds needs --plan",
-    plan or products.is_empty(), "--product needs --plan"
+    plan or products.is_empty(), "--product needs --plan",
+    plan or samples.is_empty(), "--sample needs --plan"
 
-Options is cli.Cli { builds as "--builds N", products as "--product ID" }
+Options is cli.Cli {
+  builds as "--builds N", products as "--product ID", samples as "--sample PIECE"
+}
 
 table Cause   | exit_code: u8 {
   service     | 1
@@ -97,9 +102,13 @@ fn print_report(assignment: Assignment, shots: [Shot], options: Options) {
 }
 
 fn print_plan(galleries: [Gallery], planned: Plan, options: Options) {
+  lists_samples = not options.samples.is_empty()  // That's so even if none takes a picture.
   io.with_stdout(add => {
-    if options.json { return json_report.write_plan(galleries, planned, add) }
-    text_report.write_plan(galleries, planned, line => add(safe_line(line)))
+    if options.json {
+      return json_report.write_plan(galleries, planned, lists_samples, add)
+    }
+
+    text_report.write_plan(galleries, planned, lists_samples, line => add(safe_line(line)))
   })
 }
 
@@ -123,12 +132,13 @@ fn run(options: Options) {
       fail Failure { cause: :setting, message: "--product: the catalog doesn't have {ids}" }
     }
 
+    samples = find_samples(options.samples, products) catch e {
+      fail Failure { cause: :setting, message: "--sample: {e.reason}" }
+    }
+
     galleries = assign(chosen, library).galleries
-    return print_plan(
-      galleries,
-      plan_shoot(galleries, [], options.builds?.limit),
-      options,
-    ) catch e {
+    planned = plan_shoot(galleries, samples, options.builds?.limit)
+    return print_plan(galleries, planned, options) catch e {
       fail Failure { cause: :lost_output, message: "the plan is incomplete: {e}" }
     }
   }

@@ -1,5 +1,6 @@
 // The report and the plan for people to read. Each is passed on a line at a time, since it can be
 // very long.
+import ./builds { Build }
 import ./gallery { Assignment, Gallery, Rejection }
 import ./images { is_misleading }
 import ./looks { Look }
@@ -74,18 +75,27 @@ pub fn write<E>(assignment: Assignment, shots: [Shot], line: fn(Str) fails E) {
   write_shots(assignment.galleries, shots, line)
 }
 
-pub fn write_plan<E>(galleries: [Gallery], planned: Plan, line: fn(Str) fails E) {
-  builds = planned.builds
-  taken = taken_on(planned.samples, builds)
-  line("Plan: {builds.size.with_noun("build", "builds")} for {pictures_to_fill(taken)}")
-  for at, build in builds {
-    subject = galleries[build.gallery].product
-    piece = with_choices(title(subject), subject.choices(build.combination))
-    line("  {at + 1}. {piece}: {gaps(build.gaps)}")
-    for picture in build.pictures {
-      line("       {caption(subject, picture.look)}: {gaps(picture.gaps)}")
-    }
+fn write_build<E>(galleries: [Gallery], label: Str, build: Build, line: fn(Str) fails E) {
+  subject = galleries[build.gallery].product
+  piece = with_choices(title(subject), subject.choices(build.combination))
+  line("  {label} {piece}: {gaps(build.gaps)}")
+  for picture in build.pictures {
+    line("       {caption(subject, picture.look)}: {gaps(picture.gaps)}")
   }
+}
+
+pub fn write_plan<E>(
+  galleries: [Gallery],
+  planned: Plan,
+  lists_samples: Bool,
+  line: fn(Str) fails E,
+) {
+  sample_count = planned.samples.size.with_noun("sample", "samples")
+  build_count = planned.builds.size.with_noun("build", "builds")
+  pieces = if lists_samples { "{sample_count} and {build_count}" } else { build_count }
+  line("Plan: {pieces} for {pictures_to_fill(taken_on(planned.samples, planned.builds))}")
+  for used in planned.samples { write_build(galleries, "Sample:", used.piece, line) }
+  for at, build in planned.builds { write_build(galleries, "{at + 1}.", build, line) }
 
   line("Left: {pictures_to_fill(planned.left)}")
   complete = planned.complete
