@@ -12,10 +12,11 @@ import ./images { has_no_empty_tag }
 import ./json_report
 import ./media
 import ./plan { Plan, is_plan_for, plan_shoot, products_to_plan }
+import ./product { Product }
 import ./rules { is_report_on }
 import ./services
 import ./shooting { Shot, shooting_list }
-import ./showroom { Description, find_samples }
+import ./showroom { Description, Sample, find_samples }
 import ./text_report
 
 // Any whole number will do. One that's too large for a Size is more builds than any plan can have.
@@ -112,6 +113,15 @@ fn print_plan(galleries: [Gallery], planned: Plan, options: Options) {
   })
 }
 
+// The plan leaves these out, and whoever gave them needs to know why.
+fn warn_of_unsold(descriptions: [Description], samples: [Sample], products: [Product]) {
+  for at, sample in samples {
+    if sample.is_sold_in(products) { continue }
+    piece = json.quote("{descriptions[at]}")
+    io.print_error("missing-photos: --sample: {piece} isn't sold, so it won't be photographed")
+  }
+}
+
 fn run(options: Options) {
   (catalog_api, media_api) = (services.catalog_client(), services.media_client()) catch e {
     fail Failure { cause: :setting, message: "{e}" }
@@ -136,6 +146,7 @@ fn run(options: Options) {
       fail Failure { cause: :setting, message: "--sample: {e.reason}" }
     }
 
+    warn_of_unsold(options.samples, samples, products)
     galleries = assign(chosen, library).galleries
     planned = plan_shoot(galleries, samples, options.builds?.limit)
     return print_plan(galleries, planned, options) catch e {

@@ -881,6 +881,21 @@ test "a picture that two samples could give goes to the first" {
   })
 }
 
+test "a sample that isn't sold is never photographed, and a warning says so" {
+  // Each has all that a missing close-up shows.
+  piece = each(
+    "harbor-sofa:fabric=velvet,legs=steel,layout=straight",
+    "harbor-sofa:layout=corner,fabric=leather,legs=oak",
+  )
+  stderr = "missing-photos: --sample: \"{piece}\" isn't sold, so it won't be photographed\n"
+  with_services(() => {
+    expect run_command("--plan --sample {piece}")
+      == CommandResult { stdout: demo_plan_with_no_samples(), stderr }
+    expect with_sofas("--plan --sample {piece}", ["velvet/oak/straight"])
+      == CommandResult { ..with_sofas("--plan", ["velvet/oak/straight"]), stderr }
+  })
+}
+
 const cork_stool = "--sample cove-stool:seat=cork,legs=black,glides=nylon"
 
 test "one product's sample leaves the whole budget for all of them" {

@@ -101,3 +101,7 @@ pub fn find_samples(descriptions: [Description], products: [Product]) -> List<Sa
 
   descriptions.map(description => description.find_in(products))
 }
+
+pub fn Sample.is_sold_in(self, products: [Product]) -> Bool {
+  products.any(product => product.id == @product and product.sells(@combination))
+}
