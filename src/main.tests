@@ -7,7 +7,7 @@ import server/scenarios {
 import ./catalog { Entry, ViewEntry }
 import ./images { Image, Tags }
 import ./model { expected_text }
-import ./plan_model { ModelPlan, expected_plan }
+import ./plan_model { Build, ModelPlan, expected_plan, random_showroom }
 import ./product { Option }
 import ./random_shops { Shop, random_shop, with_unset_tags }
 
@@ -1020,6 +1020,22 @@ test "a launch gets the plan of a shop that only has those products" (seed: u64,
   })
 }
 
+// Adds the pieces' pictures to the library.
+fn shoot(pieces: [Build], edit shop: Shop) {
+  for piece in pieces {
+    for picture in piece.pictures {
+      tags = Tags {
+        product: piece.product,
+        revision: piece.revision,
+        view: picture.view,
+        options: piece.options,
+      }
+
+      shop.library.push(Image { id: "new-{shop.library.size}", url: "new.jpg", tags })
+    }
+  }
+}
+
 test "shooting a plan gives what it promised, and leaves the rest of the full one" (
   seed: u64,
   pick: u8,
@@ -1029,23 +1045,43 @@ test "shooting a plan gives what it promised, and leaves the rest of the full on
   with_services(() => {
     full = printed_plan("").builds
     shot = printed_plan("--builds {pick % (full.size + 1)}")
-    for build in shot.builds {
-      for picture in build.pictures {
-        tags = Tags {
-          product: build.product,
-          revision: build.revision,
-          view: picture.view,
-          options: build.options,
-        }
-
-        shop.library.push(Image { id: "new-{shop.library.size}", url: "new.jpg", tags })
-      }
-    }
-
+    shoot(shot.builds, edit shop)
     Peers.stock_shop(shop)
     rest = printed_plan("")
     expect shot.builds + rest.builds == full
     expect rest.complete.now == shot.complete.after and rest.complete.after == rest.complete.of
+    expect printed_plan("--builds 0").left == shot.left
+  })
+}
+
+test "a random showroom gets the model's plan" (seed: u64, pick: u8) {
+  shop = random_shop(seed)
+  pieces = random_showroom(shop, seed)
+  samples = pieces.map(piece => piece.as_option()).join(" ")
+  Peers.stock_shop(shop)
+  with_services(() => {
+    outcome = run_command("--plan {samples}")
+    expect outcome.exit_code == 0 and outcome.stdout == expected_plan(shop, none, pieces).as_text()
+    expect printed_plan("--builds {pick % 4} {samples}") == expected_plan(shop, pick % 4, pieces)
+    if shop.entries.get(pick % 3) is some(entry) {
+      expect printed_plan("--product {entry.id} {samples}")
+        == expected_plan(Shop { ..shop, entries: [entry] }, none, pieces)
+    }
+  })
+}
+
+test "shooting the samples gives what was promised, and leaves the same builds" (seed: u64) {
+  var shop = random_shop(seed)
+  samples = random_showroom(shop, seed).map(piece => piece.as_option()).join(" ")
+  Peers.stock_shop(shop)
+  with_services(() => {
+    (full, shot) = (printed_plan(samples), printed_plan("--builds 0 {samples}"))
+    expect shot.samples == full.samples and shot.complete.now == printed_plan("").complete.now
+
+    shoot(shot.samples else [], edit shop)
+    Peers.stock_shop(shop)
+    rest = printed_plan("")
+    expect rest.builds == full.builds and rest.complete.now == shot.complete.after
     expect printed_plan("--builds 0").left == shot.left
   })
 }
