@@ -108,3 +108,11 @@ lines = run("--plan", "--builds", "20").splitlines()
 assert lines[0] == "Plan: 20 builds for 40 pictures to fill 200,800 gaps"
 assert lines[-2:] == ["Left: 250,960 pictures to fill 19,799,200 gaps",
                       "Complete combinations: 0 now, 800 after this plan, of 10,000,000"]
+
+# A thousand samples take every close-up, which leaves each build with just a front view.
+samples = [f"--sample=largest:fabric=fabric-{at},legs=legs-1,layout=layout-2,"
+           "filling=filling-3,piping=piping-4" for at in range(1000)]
+lines = run("--plan", "--builds", "20", *samples).splitlines()
+assert lines[0] == "Plan: 1,000 samples and 20 builds for 2,020 pictures to fill 10,040,800 gaps"
+assert lines[-2:] == ["Left: 248,980 pictures to fill 9,959,200 gaps",
+                      "Complete combinations: 0 now, 40,800 after this plan, of 10,000,000"]
