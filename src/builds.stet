@@ -26,7 +26,7 @@ pub data UsedSample { turn: Size, piece: Build }
 // `complete_now` counts the combinations that lack no picture, before any is taken.
 pub data ProductPlan { samples: List<UsedSample>, builds: List<Build>, complete_now: Int }
 
-// ## What a list of builds has to be
+// ## What the samples and the builds have to be
 
 pub spec fn gaps_of(gallery: Gallery, look: Look) -> Int {
   count_with_look(gallery.product, gallery.looks.sold, look)
@@ -59,10 +59,69 @@ pub spec fn takes_nothing_twice(builds: [Build]) -> Bool {
   }
 }
 
-// The gaps that the combination would fill, if it were built after `earlier`.
-pub spec fn gain(gallery: Gallery, at: Int, earlier: [Build], combination: [Size]) -> Int {
+// The sample is of this product, is sold, and has what the picture shows.
+spec fn can_give(sample: Sample, product: Product, look: Look) -> Bool {
+  sample.product == product.id
+    and is_sold(product, sample.combination)
+    and has_look(product, sample.combination, look)
+}
+
+pub spec fn is_in_showroom(showroom: [Sample], product: Product, look: Look) -> Bool {
+  any sample in showroom { can_give(sample, product, look) }
+}
+
+// The piece is the sample that was given at its turn, and no earlier one could give its pictures.
+pub spec fn is_sound_sample(galleries: [Gallery], showroom: [Sample], used: UsedSample) -> Bool {
+  gallery = galleries.get(used.piece.gallery) else return false
+  sample = showroom.get(used.turn) else return false
+  sample.product == gallery.product.id
+    and sample.combination == used.piece.combination
+    and is_sound(galleries, used.piece)
+    and used.piece.pictures.size > 0
+    and every picture in used.piece.pictures {
+      not is_in_showroom(showroom[..used.turn], gallery.product, picture.look)
+    }
+}
+
+// It fills a gap, and no sample could give any of its pictures.
+pub spec fn is_sound_build(galleries: [Gallery], showroom: [Sample], piece: Build) -> Bool {
+  gallery = galleries.get(piece.gallery) else return false
+  is_sound(galleries, piece) and piece.gaps > 0 and every picture in piece.pictures {
+    not is_in_showroom(showroom, gallery.product, picture.look)
+  }
+}
+
+pub spec fn times_taken(samples: [UsedSample], at: Int, look: Look) -> Int {
+  samples.count(used => takes(used.piece, at, look))
+}
+
+// They take each missing picture that the showroom can give just once, and no other.
+pub spec fn uses_showroom(
+  gallery: Gallery,
+  at: Int,
+  showroom: [Sample],
+  samples: [UsedSample],
+) -> Bool {
+  every look: Look {
+    is_free = is_missing(gallery, look) and is_in_showroom(showroom, gallery.product, look)
+    times_taken(samples, at, look) == if is_free { 1 } else { 0 }
+  }
+}
+
+spec fn needs_build(gallery: Gallery, showroom: [Sample], look: Look) -> Bool {
+  is_missing(gallery, look) and not is_in_showroom(showroom, gallery.product, look)
+}
+
+// The gaps that the combination would fill, if it were built after the samples and `earlier`.
+pub spec fn gain(
+  gallery: Gallery,
+  at: Int,
+  showroom: [Sample],
+  earlier: [Build],
+  combination: [Size],
+) -> Int {
   gallery.looks.groups.keys().sum(look => {
-    is_left = is_missing(gallery, look) and not is_taken(earlier, at, look)
+    is_left = needs_build(gallery, showroom, look) and not is_taken(earlier, at, look)
     if is_left and has_look(gallery.product, combination, look) {
       gaps_of(gallery, look)
     } else {
@@ -72,22 +131,38 @@ pub spec fn gain(gallery: Gallery, at: Int, earlier: [Build], combination: [Size
 }
 
 // After `earlier`, no build of this product would fill more than this many gaps.
-pub spec fn gains_at_most(gallery: Gallery, at: Int, earlier: [Build], gaps: Int) -> Bool {
+pub spec fn gains_at_most(
+  gallery: Gallery,
+  at: Int,
+  showroom: [Sample],
+  earlier: [Build],
+  gaps: Int,
+) -> Bool {
   every combination: Combination {
-    if is_sold(gallery.product, combination) { gain(gallery, at, earlier, combination) <= gaps }
+    if is_sold(gallery.product, combination) {
+      gain(gallery, at, showroom, earlier, combination) <= gaps
+    }
   }
 }
 
-pub spec fn takes_all(gallery: Gallery, at: Int, builds: [Build]) -> Bool {
+pub spec fn takes_all(gallery: Gallery, at: Int, showroom: [Sample], builds: [Build]) -> Bool {
   every look: Look {
-    if is_missing(gallery, look) { is_taken(builds, at, look) }
+    if needs_build(gallery, showroom, look) { is_taken(builds, at, look) }
   }
 }
 
 // No build of this product beats one of these at its turn, and only the budget leaves a picture.
-pub spec fn is_greedy(gallery: Gallery, at: Int, builds: [Build], budget: Size?) -> Bool {
-  (every turn, piece in builds { gains_at_most(gallery, at, builds[..turn], piece.gaps) })
-    and (budget is some(limit) and builds.size == limit or takes_all(gallery, at, builds))
+pub spec fn is_greedy(
+  gallery: Gallery,
+  at: Int,
+  showroom: [Sample],
+  builds: [Build],
+  budget: Size?,
+) -> Bool {
+  (every turn, piece in builds {
+    gains_at_most(gallery, at, showroom, builds[..turn], piece.gaps)
+  })
+    and (budget is some(limit) and builds.size == limit or takes_all(gallery, at, showroom, builds))
 }
 
 // ## Choosing them
@@ -230,9 +305,29 @@ fn use_samples(
   edit wanted: Wanted,
   edit gains: Gains,
 ) -> List<UsedSample> {
+  proved require at < galleries.size and are_gains(wanted, gains.amounts)
+  proved require every look: Look { wanted.has(look) == is_missing(galleries[at], look) }
+  proved require every look, lacking in wanted { lacking.size == gaps_of(galleries[at], look) }
+  claim every each in result {
+    each.piece.gallery == at and is_sound_sample(galleries, showroom, each)
+  }
+
+  claim uses_showroom(galleries[at], at, showroom, result)
+  claim every look: Look {
+    wanted.has(look) == needs_build(galleries[at], showroom, look)
+  }
+
+  claim every look, lacking in wanted { (old wanted).get(look) == lacking }
+  claim gains.amounts.size == old gains.amounts.size and are_gains(wanted, gains.amounts)
+
   subject = galleries[at].product
   var used = List<UsedSample>()
   for turn, sample in showroom {
+    invariant uses_showroom(galleries[at], at, showroom[..turn], used)
+    invariant every look: Look {
+      wanted.has(look) == needs_build(galleries[at], showroom[..turn], look)
+    }
+
     if sample.product != subject.id or not subject.sells(sample.combination) { continue }
     piece = build(galleries, at, sample.combination, edit wanted, edit gains)
     if not piece.pictures.is_empty() { used.push(UsedSample { turn, piece }) }
@@ -250,12 +345,17 @@ pub fn plan_product(
   budget: Size?,
 ) -> ProductPlan {
   proved require at < galleries.size
+  claim every used in result.samples {
+    used.piece.gallery == at and is_sound_sample(galleries, showroom, used)
+  }
+
+  claim uses_showroom(galleries[at], at, showroom, result.samples)
   claim every piece in result.builds {
-    piece.gallery == at and is_sound(galleries, piece) and piece.gaps > 0
+    piece.gallery == at and is_sound_build(galleries, showroom, piece)
   }
 
   claim takes_nothing_twice(result.builds)
-  claim is_greedy(galleries[at], at, result.builds, budget)
+  claim is_greedy(galleries[at], at, showroom, result.builds, budget)
 
   sold = galleries[at].product.sold_combinations()
   var wanted = wanted_by(galleries[at], sold), gains = gains_from(wanted, sold.size)
@@ -265,15 +365,15 @@ pub fn plan_product(
   var builds = List<Build>()
   while builds.size != budget {
     invariant is_index(galleries[at], sold, wanted)
-      and is_what_is_left(galleries[at], at, builds, wanted)
+      and is_what_is_left(galleries[at], at, showroom, builds, wanted)
 
     invariant every turn, piece in builds {
-      gains_at_most(galleries[at], at, builds[..turn], piece.gaps)
+      gains_at_most(galleries[at], at, showroom, builds[..turn], piece.gaps)
     }
 
     best = gains.best() else break
-    proof gains_are_true(galleries[at], at, sold, builds, wanted, gains.amounts)
-    prove gains_at_most(galleries[at], at, builds, gains.amounts[best])
+    proof gains_are_true(galleries[at], at, showroom, sold, builds, wanted, gains.amounts)
+    prove gains_at_most(galleries[at], at, showroom, builds, gains.amounts[best])
     builds.push(build(galleries, at, sold[best], edit wanted, edit gains))
   }
 

@@ -24,9 +24,15 @@ spec fn is_index(gallery: Gallery, sold: [Combination], wanted: Wanted) -> Bool 
   }
 }
 
-spec fn is_what_is_left(gallery: Gallery, at: Int, builds: [Build], wanted: Wanted) -> Bool {
+spec fn is_what_is_left(
+  gallery: Gallery,
+  at: Int,
+  showroom: [Sample],
+  builds: [Build],
+  wanted: Wanted,
+) -> Bool {
   every look: Look {
-    wanted.has(look) == (is_missing(gallery, look) and not is_taken(builds, at, look))
+    wanted.has(look) == (needs_build(gallery, showroom, look) and not is_taken(builds, at, look))
   }
 }
 
@@ -73,13 +79,15 @@ proof fn counts_agree(gallery: Gallery, sold: [Combination]) {
 proof fn worth_is_gain(
   gallery: Gallery,
   at: Int,
+  showroom: [Sample],
   builds: [Build],
   wanted: Wanted,
   combination: [Size],
 ) {
-  require is_what_is_left(gallery, at, builds, wanted)
+  require is_what_is_left(gallery, at, showroom, builds, wanted)
   require every look, lacking in wanted { lacking.size == gaps_of(gallery, look) }
-  claim worth(gallery.product, wanted, combination) == gain(gallery, at, builds, combination)
+  claim worth(gallery.product, wanted, combination)
+    == gain(gallery, at, showroom, builds, combination)
 
   sum_over_subset(
     wanted.keys(),
@@ -91,21 +99,22 @@ proof fn worth_is_gain(
 proof fn gains_are_true(
   gallery: Gallery,
   at: Int,
+  showroom: [Sample],
   sold: [Combination],
   builds: [Build],
   wanted: Wanted,
   amounts: [Int],
 ) {
-  require is_index(gallery, sold, wanted), is_what_is_left(gallery, at, builds, wanted)
+  require is_index(gallery, sold, wanted), is_what_is_left(gallery, at, showroom, builds, wanted)
   require amounts.size == sold.size, are_gains(wanted, amounts)
   claim every position, combination in sold {
     amounts[position] == worth(gallery.product, wanted, combination)
   }
 
   claim every position, combination in sold {
-    amounts[position] == gain(gallery, at, builds, combination)
+    amounts[position] == gain(gallery, at, showroom, builds, combination)
   } by {
-    worth_is_gain(gallery, at, builds, wanted, combination)
+    worth_is_gain(gallery, at, showroom, builds, wanted, combination)
   }
 }
 

@@ -16,7 +16,7 @@ import ./product { Product }
 import ./rules { is_report_on }
 import ./services
 import ./shooting { Shot, shooting_list }
-import ./showroom { Description, Sample, find_samples }
+import ./showroom { Description, Sample, are_described, find_samples }
 import ./text_report
 
 // Any whole number will do. One that's too large for a Size is more builds than any plan can have.
@@ -74,14 +74,16 @@ claim before print_report(assignment, shots, _) {
   }
 }
 
-// So is a plan, and it's for just the products and the budget that were asked for.
+// So is a plan, and it's for just the products, the samples and the budget that were asked for.
 claim before print_plan(galleries, planned, options) {
   any services.fetch_products(_) returned products {
     any services.fetch_images(_) returned library {
       ids = options.products
       asked_for = products.filter(product => ids.is_empty() or ids.has(product.id))
-      are_galleries_of(galleries, asked_for, library)
-        and is_plan_for(planned, galleries, options.builds?.limit)
+      are_galleries_of(galleries, asked_for, library) and any find_samples(_, _) returned samples {
+        are_described(samples, options.samples, products)
+          and is_plan_for(planned, galleries, samples, options.builds?.limit)
+      }
     }
   }
 }

@@ -4,11 +4,12 @@ part plan_lemmas
 
 import json { Json }
 import ./builds {
-  Build, UsedSample, gain, gains_at_most, is_greedy, is_sound, is_taken, plan_product, takes,
-  takes_all, takes_nothing_twice,
+  Build, UsedSample, gain, gains_at_most, is_greedy, is_sound_build, is_sound_sample, is_taken,
+  plan_product, takes, takes_all, takes_nothing_twice, times_taken, uses_showroom,
 }
 import ./gallery { Gallery, is_missing }
-import ./product { Combination, Product }
+import ./looks { Look, has_look }
+import ./product { Combination, Product, is_sold }
 import ./showroom { Sample }
 
 // A number of pictures, and the gaps that they fill.
@@ -54,37 +55,89 @@ fn left_after(taken: Tally, galleries: [Gallery]) -> Tally {
 }
 
 // At its turn, no build of any product would have filled more gaps.
-pub spec fn has_best_first(galleries: [Gallery], builds: [Build]) -> Bool {
+pub spec fn has_best_first(galleries: [Gallery], showroom: [Sample], builds: [Build]) -> Bool {
   every turn, build in builds {
-    every at, gallery in galleries { gains_at_most(gallery, at, builds[..turn], build.gaps) }
+    every at, gallery in galleries {
+      gains_at_most(gallery, at, showroom, builds[..turn], build.gaps)
+    }
   }
 }
 
-// Rules 9 to 11 of NOTES.md, but for how the plans for two budgets compare.
-pub spec fn is_plan_for(plan: Plan, galleries: [Gallery], budget: Size?) -> Bool {
-  (every build in plan.builds { is_sound(galleries, build) and build.gaps > 0 })
+// Rules 9 to 12 of NOTES.md, but for how the plans for two budgets compare.
+pub spec fn is_plan_for(
+  plan: Plan,
+  galleries: [Gallery],
+  showroom: [Sample],
+  budget: Size?,
+) -> Bool {
+  taken = plan.samples.sum(used => used.piece.pictures.size)
+    + plan.builds.sum(build => build.pictures.size)
+  (every used in plan.samples { is_sound_sample(galleries, showroom, used) })
+    and (every at in 1..plan.samples.size { plan.samples[at - 1].turn <= plan.samples[at].turn })
+    and (every at, gallery in galleries { uses_showroom(gallery, at, showroom, plan.samples) })
+    and (every build in plan.builds { is_sound_build(galleries, showroom, build) })
     and takes_nothing_twice(plan.builds)
-    and plan.left.pictures + plan.builds.sum(build => build.pictures.size) == galleries.sum(
+    and plan.left.pictures + taken == galleries.sum(
       gallery => gallery.looks.groups.keys().count(look => is_missing(gallery, look))
     )
-    and has_best_first(galleries, plan.builds)
+    and has_best_first(galleries, showroom, plan.builds)
     and (if budget is some(limit) { plan.builds.size <= limit })
     and (budget is some(limit) and plan.builds.size == limit
-      or every at, gallery in galleries { takes_all(gallery, at, plan.builds) })
+      or every at, gallery in galleries { takes_all(gallery, at, showroom, plan.builds) })
+}
+
+// The studio never photographs what isn't sold, or a piece that lacks what its picture is to show.
+pub proof fn no_wrong_piece_is_shot(
+  plan: Plan,
+  galleries: [Gallery],
+  showroom: [Sample],
+  budget: Size?,
+) {
+  require is_plan_for(plan, galleries, showroom, budget)
+  claim every piece in plan.samples.map(used => used.piece) + plan.builds {
+    subject = galleries[piece.gallery].product
+    is_sold(subject, piece.combination)
+      and every picture in piece.pictures { has_look(subject, piece.combination, picture.look) }
+  }
+}
+
+// Nor does it take a picture twice, or one that isn't needed. With no budget, it misses none.
+pub proof fn each_picture_is_taken_once(
+  plan: Plan,
+  galleries: [Gallery],
+  showroom: [Sample],
+  budget: Size?,
+  at: Size,
+  look: Look,
+) {
+  require is_plan_for(plan, galleries, showroom, budget), at < galleries.size
+
+  spec times =
+    times_taken(plan.samples, at, look) + plan.builds.count(build => takes(build, at, look))
+  spec needed = if is_missing(galleries[at], look) { 1 } else { 0 }
+  claim if budget is none { times == needed } else { times <= needed }
 }
 
 pub fn plan_shoot(galleries: [Gallery], showroom: [Sample], budget: Size?) -> Plan {
-  claim is_plan_for(result, galleries, budget)
+  claim is_plan_for(result, galleries, showroom, budget)
 
   var samples = List<UsedSample>(), builds = List<Build>(), now = 0
   for at in 0..galleries.size {
+    invariant every used in samples {
+      used.piece.gallery < at and is_sound_sample(galleries, showroom, used)
+    }
+
+    invariant every earlier in 0..at {
+      uses_showroom(galleries[earlier], earlier, showroom, samples)
+    }
+
     invariant every build in builds {
-      build.gallery < at and is_sound(galleries, build) and build.gaps > 0
+      build.gallery < at and is_sound_build(galleries, showroom, build)
     }
 
     invariant takes_nothing_twice(builds)
     invariant every earlier in 0..at {
-      is_greedy(galleries[earlier], earlier, builds_of(builds, earlier), budget)
+      is_greedy(galleries[earlier], earlier, showroom, builds_of(builds, earlier), budget)
     }
 
     planned = plan_product(galleries, at, showroom, budget)
@@ -103,7 +156,7 @@ pub fn plan_shoot(galleries: [Gallery], showroom: [Sample], budget: Size?) -> Pl
   spec ranked = builds
   prove takes_nothing_twice(ranked)
   if budget is some(limit) { builds.truncate(limit) }
-  proof ranking_is_greedy(galleries, unsorted, ranked, builds, budget)
+  proof ranking_is_greedy(galleries, showroom, unsorted, ranked, builds, budget)
 
   complete = Complete {
     now,

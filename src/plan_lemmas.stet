@@ -22,13 +22,20 @@ spec fn is_ranked(builds: [Build]) -> Bool {
   }
 }
 
-proof fn gains_only_fall(gallery: Gallery, at: Int, few: [Build], more: [Build], gaps: Int) {
+proof fn gains_only_fall(
+  gallery: Gallery,
+  at: Int,
+  showroom: [Sample],
+  few: [Build],
+  more: [Build],
+  gaps: Int,
+) {
   require every build in few {
     any other in more { identical(other, build) }
   }
 
-  require gains_at_most(gallery, at, few, gaps)
-  claim gains_at_most(gallery, at, more, gaps)
+  require gains_at_most(gallery, at, showroom, few, gaps)
+  claim gains_at_most(gallery, at, showroom, more, gaps)
 }
 
 // The product's builds that fill more gaps than this turn's have all been made. Its next one, if it
@@ -36,15 +43,16 @@ proof fn gains_only_fall(gallery: Gallery, at: Int, few: [Build], more: [Build],
 proof fn no_product_does_better(
   gallery: Gallery,
   at: Int,
+  showroom: [Sample],
   unsorted: [Build],
   ranked: [Build],
   budget: Size?,
   turn: Int,
 ) {
   require is_permutation(ranked, unsorted), is_ranked(ranked)
-  require is_greedy(gallery, at, builds_of(unsorted, at), budget)
+  require is_greedy(gallery, at, showroom, builds_of(unsorted, at), budget)
   require 0 <= turn < ranked.size, ranked[turn].gaps > 0, if budget is some(limit) { turn < limit }
-  claim gains_at_most(gallery, at, ranked[..turn], ranked[turn].gaps)
+  claim gains_at_most(gallery, at, showroom, ranked[..turn], ranked[turn].gaps)
 
   own = builds_of(unsorted, at)
   gaps = ranked[turn].gaps
@@ -55,17 +63,18 @@ proof fn no_product_does_better(
   }
 
   if own.find_where(build => build.gaps <= gaps) is some(next) {
-    gains_only_fall(gallery, at, own[..next], ranked[..turn], gaps)
+    gains_only_fall(gallery, at, showroom, own[..next], ranked[..turn], gaps)
   } else {
     prove own.size <= unsorted.count(build => build.gaps > gaps)
     prove ranked[turn..].count(build => build.gaps > gaps) == 0
     prove own.size <= turn  // So it wasn't the budget that ended this product's plan.
-    gains_only_fall(gallery, at, own, ranked[..turn], gaps)
+    gains_only_fall(gallery, at, showroom, own, ranked[..turn], gaps)
   }
 }
 
 proof fn ranking_is_greedy(
   galleries: [Gallery],
+  showroom: [Sample],
   unsorted: [Build],
   ranked: [Build],
   kept: [Build],
@@ -74,19 +83,24 @@ proof fn ranking_is_greedy(
   require is_permutation(ranked, unsorted),
     is_ranked(ranked),
     every build in ranked { build.gaps > 0 }
-  require every at, gallery in galleries { is_greedy(gallery, at, builds_of(unsorted, at), budget) }
+  require every at, gallery in galleries {
+    is_greedy(gallery, at, showroom, builds_of(unsorted, at), budget)
+  }
+
   require identical(
     kept,
     if budget is some(limit) and limit < ranked.size { ranked[..limit] } else { ranked },
   )
-  claim has_best_first(galleries, kept)
+  claim has_best_first(galleries, showroom, kept)
   claim budget is some(limit) and kept.size == limit
-    or every at, gallery in galleries { takes_all(gallery, at, kept) }
+    or every at, gallery in galleries { takes_all(gallery, at, showroom, kept) }
 
   prove every turn, build in kept {
-    every at, gallery in galleries { gains_at_most(gallery, at, kept[..turn], build.gaps) }
+    every at, gallery in galleries {
+      gains_at_most(gallery, at, showroom, kept[..turn], build.gaps)
+    }
   } by {
-    no_product_does_better(gallery, at, unsorted, ranked, budget, turn)
+    no_product_does_better(gallery, at, showroom, unsorted, ranked, budget, turn)
     prove identical(kept[..turn], ranked[..turn])
   }
 

@@ -50,7 +50,8 @@ spec fn is_described(sample: Sample, description: Description, product: Product)
     and sample.product == product.id
     and sample.combination.size == product.options.size
     and every at, option in product.options {
-      option.values.get(sample.combination[at]) == description.choices.get(option.name)
+      description.choices.get(option.name) is some(value)
+        and option.values.get(sample.combination[at]) == value
     }
 }
 
@@ -88,7 +89,10 @@ fn Description.find_in(self, products: [Product]) -> Sample {
     }
   }
 
-  Sample { product: @id, combination: subject.options.map(option => @value_for(option)) }
+  var combination: Combination = []
+  for option in subject.options { combination.push(@value_for(option)) }
+
+  Sample { product: @id, combination }
 }
 
 pub fn find_samples(descriptions: [Description], products: [Product]) -> List<Sample> {
