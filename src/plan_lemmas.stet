@@ -68,6 +68,8 @@ proof fn no_product_does_better(
     prove own.size <= unsorted.count(build => build.gaps > gaps)
     prove ranked[turn..].count(build => build.gaps > gaps) == 0
     prove own.size <= turn  // So it wasn't the budget that ended this product's plan.
+
+    // Its builds left no picture, and they've all been made.
     gains_only_fall(gallery, at, showroom, own, ranked[..turn], gaps)
   }
 }
