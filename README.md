@@ -41,6 +41,30 @@ Builds are chosen one at a time, until no picture is left. The next is the one w
 
 A bad N, or `--builds` or `--product` without `--plan`, gives exit code 2 before any service is called.
 
+### Showroom samples
+**`--sample`** describes a piece that you already have, by its product and a value for every option, in any order. It's taken to be of the product's current revision. `tmp/main --plan --builds 1 --sample harbor-sofa:fabric=leather,legs=oak,layout=straight` prints:
+
+    Plan: 1 sample and 1 build for 5 pictures to fill 11 gaps
+      Sample: harbor-sofa revision B (fabric=leather, legs=oak, layout=straight): 8 gaps
+           leg-detail (legs=oak): 5 gaps
+           close-up (fabric=leather): 2 gaps
+           front (fabric=leather, legs=oak, layout=straight): 1 gap
+      1. harbor-sofa revision B (fabric=velvet, legs=oak, layout=corner): 3 gaps
+           close-up (fabric=velvet): 2 gaps
+           front (fabric=velvet, legs=oak, layout=corner): 1 gap
+    Left: 3 pictures to fill 3 gaps
+    Complete combinations: 0 now, 5 after this plan, of 8
+
+The id ends at the first colon, commas part the options, and a name ends at its first `=`. **There's no quoting,** so you can't give an id that has a colon, an option's name that has a comma or `=`, or a value that has a comma. For a product with no options, nothing follows the colon.
+
+It may be given several times. Samples come first, in the order given, and each takes every picture on the shooting list whose visible options it has, unless an earlier one took it. One that takes no picture isn't listed or counted. Builds are then chosen for the pictures that remain, and `--builds` counts only those. With `--product`, another product's sample is checked, but takes nothing.
+
+**A sample whose combination isn't sold takes nothing,** since the studio is never asked to photograph one. The plan is made without it, and a line on standard error says so.
+
+Whenever `--sample` is given, the first line counts the samples, and the JSON has a list `samples`, in the form of `builds`. The totals, what's left and what's complete after the plan all allow for the samples' pictures.
+
+A malformed sample, one that repeats an option, or `--sample` without `--plan` gives exit code 2 before any service is called. An unknown product, option or value, or an option left out, gives exit code 2 once the services are read, and the error names it.
+
 ## The services
 Both send pages of the form `{"items": […], "next": "abc"}`. The next page is fetched with `?cursor=abc`, until `next` is null or the empty text. Every page must have `next`, and one without it fails the run.
 
@@ -60,7 +84,7 @@ A combination fits `{"fabric": ["linen", "velvet"], "legs": ["oak"]}` if it has 
 A tag that's null or the empty text is treated as if it were absent, even for an option that the product doesn't have. So are a null `tags` and a null `options`. Any other text is a name, even a space. A tag of another type, such as a number or a list, fails the run, and the error gives the image's id if it has one.
 
 ## What's proved
-The proofs start from the pages once their JSON has been decoded, and end at the galleries, rejections, shots and builds that are handed over for printing. They hold for any catalog and library. [src/rules.stet](src/rules.stet) states the main ones for the report and [src/plan.stet](src/plan.stet) those for the plan, and src/main.stet ties them to what's printed.
+The proofs start from the pages once their JSON has been decoded, and end at the galleries, rejections, shots, samples and builds that are handed over for printing. They hold for any catalog and library. [src/rules.stet](src/rules.stet) states the main ones for the report and [src/plan.stet](src/plan.stet) those for the plan, and src/main.stet ties them to what's printed.
 
 **The catalog**
 - A combination is taken as sold exactly when the table above says so, and a view shows exactly the options that it names.
@@ -80,9 +104,12 @@ The proofs start from the pages once their JSON has been decoded, and end at the
 - A shot's count of gaps is the number of sold combinations that it stands for, and the shots are in descending order of that. The counts of combinations for a product and for a picture are right too.
 
 **The plan**
-- It's for exactly the products that were named, or for all if none was, and has no more builds than the budget.
+- It's for exactly the products that were named, or for all if none was, and has no more builds than the budget. Samples use none of that.
+- Once its text has been parsed, a sample is refused exactly when it names an unknown product, option or value, or leaves an option out.
+- Every sample in the plan is one that was given, is sold, takes at least one picture, and has what each of its pictures shows. They're in the order given.
+- A picture on the shooting list that any sold sample can give is taken on the first such sample, and on no build.
 - Every build is a combination that's sold, fills at least one gap, and has what each of its pictures shows.
-- Every picture in it is on the shooting list, with the same count of gaps, and none is taken twice. A build's gaps are the sum of its pictures'.
+- Every picture in it is on the shooting list, with the same count of gaps, and none is taken twice. A sample's or a build's gaps are the sum of its pictures'.
 - The pictures that are taken and the count of those left add up to the whole list. Unless the budget is used up, every picture is taken.
 - At a build's turn, no sold combination of any planned product would have filled more gaps.
 
@@ -93,9 +120,9 @@ The proofs start from the pages once their JSON has been decoded, and end at the
 ## What's only tested
 - **Decoding the pages, and writing the reports.** Both reports are compared in full with a plain model's on random shops, including products with no options or views, and options with one value or none. The images' unset tags are sent absent, null and empty at random. Other tests check that decoding tells a null `next` from a missing one, and that an error names the malformed image or product.
 - **Some of what the reports say,** by the same comparison: a gallery's total of gaps, which of an image's flaws is named, the order of views and of tied shots, and which hidden options a shot is given.
-- **The rest of the plan.** That a bigger budget only adds builds at the end, how ties are broken, the order of a build's pictures, the count of gaps that are left, the counts of complete combinations, reading the options, and writing the plan. Plans for random shops are compared in full with a plain model's, with and without a budget and named products. Another test adds a plan's pictures to the library, and checks that what's then complete and left is what the plan said.
+- **The rest of the plan.** That a bigger budget only adds builds at the end, how ties are broken, the order of a sample's or a build's pictures, the count of gaps that are left, the counts of complete combinations, reading the options and a sample's text, what an error names, the warning of a sample that isn't sold, and writing the plan. Plans for random shops are compared in full with a plain model's, with and without a budget, named products and samples. Other tests add a plan's pictures to the library, and check that what's then complete and left is what the plan said.
 - **The calls.** That each page is asked for from the right service by the right cursor, that reading stops at a repeated id or after 1,000 empty pages in a row, and that healthy services do get a report. So are retries, the limits on a page's time and size, that redirects aren't followed, and where tokens are sent. These run against fake services, with failures on any page of either one, and with simulated faults.
-- **Size.** A script runs the built program over real HTTP on three million combinations, and plans 20 builds at ten million. Products with many rules are tried with their options in several orders. Nothing proves that a run ends or fits in memory. Indexes and sums that the compiler can't prove safe are checked as it runs, and would stop it with exit code 101.
+- **Size.** A script runs the built program over real HTTP on three million combinations, and plans 20 builds at ten million, with and without 1,000 samples. Products with many rules are tried with their options in several orders. Nothing proves that a run ends or fits in memory. Indexes and sums that the compiler can't prove safe are checked as it runs, and would stop it with exit code 101.
 
 Nothing can check that an image's tags are true to the picture, or that the catalog is right about what a view shows.
 
@@ -112,5 +139,7 @@ Products are planned one at a time too. These plans were measured with an empty 
 | 10 million | 100,120 | 4 | 20 builds, or all 100,000 | 8 s | 1.7 GB |
 | 10 million | 10 million | 3 | 20 builds | 12 s | 5.1 GB |
 | 10 million | 10 million | 3 | full, 10 million builds | 34 s | 6.5 GB |
+
+Adding 15,000 samples to a plan for 10 million combinations made little difference to its time or memory. Each sample is compared with each product, so with 50,000 products, 1,000 samples added 1 s and 40,000 added 29 s.
 
 Combinations are listed an option at a time, in the catalog's order, looking one rule ahead. So a product with few on sale can still take minutes and gigabytes, if its first options limit each other only through a chain of later ones. To avoid that, list the options that decide others first.
