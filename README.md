@@ -86,8 +86,10 @@ A tag that's null or the empty text is treated as if it were absent, even for an
 ## What's proved
 The proofs start from the pages once their JSON has been decoded, and end at the galleries, rejections, shots, samples and builds that are handed over for printing. They hold for any catalog and library. [src/rules.stet](src/rules.stet) states the main ones for the report and [src/plan.stet](src/plan.stet) those for the plan, and src/main.stet ties them to what's printed.
 
+They say what's true of a report or a plan if you get one. That good data, options and samples always get one is only tested.
+
 **The catalog**
-- A combination is taken as sold exactly when the table above says so, and a view shows exactly the options that it names.
+- A combination is taken as sold exactly when it breaks none of its product's rules, and a view shows exactly the options that it names.
 - A product's entry is refused exactly when it has an empty id, revision, view name or option value, repeats a name, names something that it lacks, or has a malformed rule.
 
 **The images**
@@ -95,7 +97,7 @@ The proofs start from the pages once their JSON has been decoded, and end at the
 - An image in a gallery is tagged with that product and revision, and with the same view and visible options as each combination that it stands for.
 - Every image whose tags match something that's sold in that way is in the gallery, unless it's also tagged with an option that its product lacks.
 - Every other image is rejected, so none is lost, and none is both shown and rejected. The flaw that's recorded for it is true of its tags.
-- A rejected image counts as misleading exactly when it's tagged with an unlisted product or another revision, or when its view is known and nothing on sale agrees with its tags for the visible options.
+- A rejected image of a listed product counts as misleading exactly when it's tagged with another revision, or its view is known and nothing on sale matches its tags for the visible options. An image of an unlisted product counts as misleading too, but that's only tested.
 
 **The shooting list**
 - Every shot is of a combination that's sold, in a required view.
@@ -104,17 +106,18 @@ The proofs start from the pages once their JSON has been decoded, and end at the
 - A shot's count of gaps is the number of sold combinations that it stands for, and the shots are in descending order of that. The counts of combinations for a product and for a picture are right too.
 
 **The plan**
-- It's for exactly the products that were named, or for all if none was, and has no more builds than the budget. Samples use none of that.
-- Once its text has been parsed, a sample is refused exactly when it names an unknown product, option or value, or leaves an option out.
+- It's for exactly the products that were named, or for all if none was. Below, the shooting list means just those products' part of it.
+- It has no more builds than the budget, and samples use none of the budget.
+- A sample is refused if it names an unknown product, option or value, or leaves an option out.
 - Every sample in the plan is one that was given, is sold, takes at least one picture, and has what each of its pictures shows. They're in the order given.
 - A picture on the shooting list that any sold sample can give is taken on the first such sample, and on no build.
 - Every build is a combination that's sold, fills at least one gap, and has what each of its pictures shows.
-- Every picture in it is on the shooting list, with the same count of gaps, and none is taken twice. A sample's or a build's gaps are the sum of its pictures'.
+- Every picture in the plan is on the shooting list, with the same count of gaps, and none is taken twice. A sample's or a build's gaps are the sum of its pictures'.
 - The pictures that are taken and the count of those left add up to the whole list. Unless the budget is used up, every picture is taken.
-- At a build's turn, no sold combination of any planned product would have filled more gaps.
+- When a build is chosen, no other sold combination of any planned product would fill more of the gaps that remain.
 
 **The services**
-- A report or a plan is only printed after each service has sent a page whose `next` is there and is null or empty, with no page given up on. It's worked out from every item of every page that was read.
+- A report or a plan is only printed after each service has marked a page as its last, by a null or empty `next`, and never if a page couldn't be read. It's worked out from every item of every page that was read. That no page is skipped is only tested.
 - No two products or images in a report have the same id.
 
 ## What's only tested
