@@ -450,6 +450,62 @@ test "a tag of another type fails the run, and the error has the image's id" {
   })
 }
 
+// ## Images with no address
+
+// Adds a well-tagged close-up in velvet to the demo. `url` is its member of that name, if any.
+fn Services.add_img_11(edit self, url: Str) {
+  @images.push(`{"id": "img-11", ` + url + `"tags": ` + velvet_close_up + `}`)
+}
+
+test "an image with no url is left out, and fills no gap" {
+  Peers.add_img_11(each(`"url": "", `, `"url": null, `, ""))
+  stdout = demo_report.replace(
+    "1 image\n  img-9 has no legs tag\n",
+    "2 images\n  img-9 has no legs tag\n  img-11 has no url\n",
+  )
+  with_services(() => {
+    expect run_command("") == CommandResult { stdout }
+    expect run_command("--plan") == CommandResult { stdout: demo_plan }
+    expect run_command("--json").stdout.contains(
+      `{"id":"img-11","url":"","misleading":false,"reason":"has no url"}` + "\n],\"shooting_list\""
+    )
+  })
+}
+
+test "a url of another type fails the run, and the error has the image's id" {
+  Peers.add_img_11(`"url": ` + each(`7`, `false`, `["11.jpg"]`, `{}`) + `, `)
+  with_services(() => {
+    outcome = run_command("")
+    expect outcome.exit_code == 1 and outcome.stdout == "" and outcome.stderr.contains("img-11")
+  })
+}
+
+test "a space is still an address" {
+  Peers.add_img_11(`"url": " ", `)
+  with_services(() => {
+    report = run_command("").stdout
+    expect report.contains("close-up (fabric=velvet), for 2 combinations\n    img-11  \n")
+    expect report.contains("Shooting list: 7 pictures to fill 12 gaps\n")
+  })
+}
+
+test "a flaw in an image's tags comes before its lack of a url" {
+  var images = items_of(demo_images)
+  for number in [5, 6, 9] {
+    images[number - 1] = images[number - 1].replace("https://media.example/{number}.jpg", "")
+  }
+
+  Peers.stock(items_of(demo_products), images)
+  with_services(() => {
+    report = run_command("").stdout
+    expect report.starts_with("Gallery of harbor-sofa revision B: 8 combinations sold, 17 gaps\n")
+    expect report.contains("shoppers: 4 images\n  img-6 shows revision A, but B is on sale\n")
+    expect report.contains("corrected: 2 images\n  img-5 has no url\n  img-9 has no legs tag\n")
+    expect report.contains("Shooting list: 9 pictures to fill 17 gaps\n")
+    expect report.contains("  2. harbor-sofa revision B, leg-detail (legs=steel): 3 gaps\n")
+  })
+}
+
 // ## Retries and redirects
 
 // The last two are a dropped connection, and a page that comes too late to be used.
