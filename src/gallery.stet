@@ -33,6 +33,9 @@ pub type Gallery {
   claim every look, assigned in @pictures {
     every image in assigned { is_picture_of(image, @product, look) }
   }
+  claim every _, assigned in @pictures {
+    every image in assigned { image.url != "" }
+  }
   claim every options, on_sale in @sold_values {
     every values: List<Size> {
       on_sale.has(values) == is_sold_with(@product, options, values)

@@ -45,8 +45,13 @@ fn stands_for(tags: Tags, entry: Entry, view: ViewEntry, choices: Choices) -> Bo
     and tags.options.all((name, _) => choices.has(name))
 }
 
+fn pictures_of(library: [Image], entry: Entry, view: ViewEntry, choices: Choices) -> List<Image> {
+  library.filter(image => image.url != "" and stands_for(image.tags, entry, view, choices))
+}
+
 // Each of an image's flaws in the order of NOTES.md, as whether it would mislead, and why.
-fn flaws(tags: Tags, entries: [Entry]) -> List<(Bool, Text)> {
+fn flaws(image: Image, entries: [Entry]) -> List<(Bool, Text)> {
+  tags = image.tags
   id = tags.product else return [(false, "has no product tag")]
   entry = entries.first_where(each => each.id == id)
     else return [(true, "shows {id}, which isn't in the catalog")]
@@ -81,12 +86,13 @@ fn flaws(tags: Tags, entries: [Entry]) -> List<(Bool, Text)> {
     found.push((true, "shows a combination that isn't sold"))
   }
 
+  if image.url == "" { found.push((false, "has no url")) }
   found
 }
 
 fn rejected(shop: Shop) -> List<Rejected> {
   shop.library.filter_map(image => {
-    found = flaws(image.tags, shop.entries)
+    found = flaws(image, shop.entries)
     (misleading, reason) = try (found.first_where(flaw => flaw.0) else found.first())
     Rejected { id: image.id, url: image.url, misleading, reason }
   })
@@ -165,7 +171,7 @@ pub fn expected_report(shop: Shop) -> Report {
     for view in entry.views {
       for group in look_alikes(entry, view) {
         shows = Map.of(view.shows, name => (name, group[0][name]))
-        fitting = shop.library.filter(image => stands_for(image.tags, entry, view, group[0]))
+        fitting = pictures_of(shop.library, entry, view, group[0])
         gallery.pictures += fitting.map(image => {
           Picture { id: image.id, url: image.url, view: view.name, shows, combinations: group.size }
         })
@@ -257,8 +263,7 @@ fn check_gallery(gallery: Gallery, entry: Entry, library: [Image], shots: [Shot]
   var used = List<Text>(), gaps = 0
   for choices in sold(entry) {
     for view in entry.views {
-      fitting =
-        library.filter(image => stands_for(image.tags, entry, view, choices)).map(image => image.id)
+      fitting = pictures_of(library, entry, view, choices).map(image => image.id)
       shown = gallery.pictures.filter(picture => {
         picture.view == view.name and picture.shows.all((name, value) => choices[name] == value)
       })
@@ -305,8 +310,12 @@ test "the report matches the model, and shooting its list leaves no gap" (seed: 
 
   expect shots.map(shot => -shot.gaps).is_sorted()
 
-  taken =
-    List.filled_by(shots.size, at => Image { id: "new-{at}", url: "", tags: shots[at].tags() })
+  taken = List.filled_by(shots.size, at => Image {
+    id: "new-{at}",
+    url: "new.jpg",
+    tags: shots[at].tags(),
+  })
+
   later = report_on(entries, library + taken)
   expect later.shooting_list.is_empty() and later.rejected == report.rejected
 }
@@ -342,6 +351,7 @@ test "the random shops have every flaw, and plenty of usable images" {
     "isn't offered",
     "with the option",
     "isn't sold",
+    "no url",
   ]
   for reason in reasons { expect found.any(each => each.reason.contains(reason)) }
 

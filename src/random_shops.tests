@@ -83,7 +83,13 @@ fn random_image(id: Str, subject: Entry, edit rng: Rng) -> Image {
   if rng.below(24) == 0 { tags.options["piping"] = "a" }
   if rng.below(48) == 0 { tags.options = Map() }
   if rng.below(48) == 0 { tags = Tags {} }
-  Image { id, url: "{id}.jpg", tags }
+  url: Text = match rng.below(24) {
+    0 | 1 => ""
+    2 => " "
+    else => "{id}.jpg"
+  }
+
+  Image { id, url, tags }
 }
 
 pub fn random_shop(seed: u64) -> Shop {
@@ -112,7 +118,7 @@ fn object_member(name: Str, members: [Text], is_unset: Bool, edit rng: Rng) -> L
   member(name, if is_unset { none } else { object }, [`null`, object], edit rng)
 }
 
-// The image as JSON, in which each tag that it lacks is absent, null or empty, at random.
+// The image as JSON, in which each tag or url that it lacks is absent, null or empty, at random.
 pub fn with_unset_tags(image: Image, edit rng: Rng) -> Text {
   tags = image.tags
   var names = tags.options.keys()
@@ -126,7 +132,7 @@ pub fn with_unset_tags(image: Image, edit rng: Rng) -> Text {
     + tag_member("view", tags.view, edit rng)
     + object_member("options", options, tags.options.is_empty(), edit rng)
   fields = tag_member("id", image.id, edit rng)
-    + tag_member("url", image.url, edit rng)
+    + tag_member("url", if image.url == "" { none } else { image.url }, edit rng)
     + object_member("tags", members, tags == Tags {}, edit rng)
   "\{{fields.join(", ")}\}"
 }

@@ -105,7 +105,7 @@ pub proof fn no_required_view_is_left_empty(
   require view < entries[at].views.size, entries[at].views[view].required
   claim (any _, assigned in galleries[at].pictures {
     any image in assigned {
-      looks_like(image, entries[at], entries[at].views[view], chosen)
+      image.url != "" and looks_like(image, entries[at], entries[at].views[view], chosen)
     }
   })
     or any shot in shots {
