@@ -1,7 +1,7 @@
 # Notes
 
 ## Open questions
-- **May a sample be photographed if its combination isn't sold?** A velvet sofa on steel legs could give the velvet close-up, and a sample is to take every picture whose visible options it has. But rule 2 forbids it, so for now such a sample takes nothing. To allow it, rule 2 would have to be about what a picture shows.
+None.
 
 ## Rules that must always hold
 1. A shopper is never shown a picture of another product or design revision, or one in which a visible option differs from what they chose.
@@ -16,13 +16,14 @@
 10. Each picture on the shooting list, for the products planned, is taken on exactly one sample or build, or counted as left, and no other picture is. With no budget, none is left.
 11. No other build would fill more gaps than the one that's chosen next, and a bigger budget only adds builds at the end.
 12. A sample really has what each of its pictures shows, and never uses up the budget.
+13. Every picture in a gallery has an address, and only such a picture fills a gap.
 
 ## Other rules
 - Names and revisions are compared exactly, including case. Revisions have no order, so a newer one is rejected like an older one.
 - A hidden option needs no tag, and its value is ignored, even if it's no longer sold.
 - An image that's tagged with an option its product doesn't have is left out, since that option may be visible.
-- An image would mislead if it shows an unlisted product, another revision, or a visible value or combination that isn't sold. That's so even if it also lacks a tag, as long as those that it has are enough to tell. Any other with a missing tag, or an unknown view or option, is listed apart, to be tagged again.
-- One flaw is reported for an image: the first that would mislead, or else the first of all, looking at the product, the revision, the view, each visible option in the view's order, any unknown option, and last whether the combination is sold.
+- An image would mislead if it shows an unlisted product, another revision, or a visible value or combination that isn't sold. That's so even if it also lacks a tag, as long as those that it has are enough to tell. Any other with a missing tag, or an unknown view or option, or no address, is listed apart, to be corrected.
+- One flaw is reported for an image: the first that would mislead, or else the first of all, looking at the product, the revision, the view, each visible option in the view's order, any unknown option, whether the combination is sold, and last its address.
 - Every image that fits is in the gallery. They're in the catalog's order of views and combinations, and then in the library's order.
 - The catalog says what each view shows, and a picture is of one view. So a close-up that happens to catch a leg is still taken to hide the legs.
 - All products share one shooting list, which is never cut off. Ties keep the catalog's order, and a shot's hidden options are those of the first sold combination that it stands for.

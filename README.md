@@ -81,6 +81,8 @@ A combination fits `{"fabric": ["linen", "velvet"], "legs": ["oak"]}` if it has 
 
 **`GET $MEDIA_URL/images`** lists images as in [demo/images](demo/images), tagged with a `product`, a `revision`, a `view` and `options`. The tags are trusted, and the pictures themselves are never fetched.
 
+An image whose `url` is empty, null or absent is in no gallery and fills no gap. Unless its tags have a flaw, it's listed with the images that are left out, as "has no url". In the JSON its `url` is the empty text. A `url` of another type fails the run. **Addresses aren't checked,** so any other text counts as one, even a space.
+
 A tag that's null or the empty text is treated as if it were absent, even for an option that the product doesn't have. So are a null `tags` and a null `options`. Any other text is a name, even a space. A tag of another type, such as a number or a list, fails the run, and the error gives the image's id if it has one.
 
 ## What's proved

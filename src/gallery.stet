@@ -55,9 +55,9 @@ pub proof fn no_shopper_is_misled(gallery: Gallery, chosen: Combination, look: L
 
 pub spec fn Gallery.pictures_of(self, look: Look) -> [Image] { @pictures.get(look) else [] }
 
-// The image shows a look that something on sale has.
+// The image has an address, and shows a look that something on sale has.
 pub spec fn stands_for(image: Image, product: Product, look: Look) -> Bool {
-  shows_only(image, product, look) and is_on_sale(product, look)
+  image.url != "" and shows_only(image, product, look) and is_on_sale(product, look)
 }
 
 pub spec fn is_usable(image: Image, products: [Product]) -> Bool {
@@ -97,7 +97,7 @@ fn Gallery.sells(edit self, partial: PartialLook) -> Bool {
 }
 
 // Fails with a Flaw if the image can't stand for anything that's sold. A flaw that would mislead
-// shoppers comes before one that only needs a tag.
+// shoppers comes before one that only needs a tag, and that comes before a missing address.
 pub fn Gallery.add(edit self, image: Image) {
   claim succeeds == any look: Look { stands_for(image, @product, look) }
   claim is_updated(old self, self, image)
@@ -117,12 +117,15 @@ pub fn Gallery.add(edit self, image: Image) {
   }
 
   prove every other: Look {
-    if stands_for(image, @product, other) { other == look and @looks.groups.has(look) }
+    if shows_only(image, @product, other) and is_on_sale(@product, other) {
+      other == look and @looks.groups.has(look)
+    }
   } by {
     sold_look_is_grouped(self, other)
   }
 
   if not @looks.groups.has(look) { fail Flaw.unsold_combination }
+  if image.url.is_empty() { fail Flaw.no_url }
   @pictures.get_or_insert(look, []).push(image)
 }
 

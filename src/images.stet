@@ -11,6 +11,7 @@ pub data Tags {
   options: Map<Text, Text> = Map(),
 }
 
+// `url` is empty if the image has no address.
 pub data Image { id: Text, url: Text, tags: Tags = Tags {} }
 
 pub spec fn has_no_empty_tag(image: Image) -> Bool {
@@ -29,12 +30,14 @@ pub type Flaw =
   | unknown_option(Text)
   | unoffered_value(option: Text, value: Text)
   | unsold_combination
+  | no_url
 
-// False means that the tags can't settle it, so the image may only need to be tagged again.
+// False means that the image may only need to be tagged again, or to be given an address.
 pub table is_misleading(flaw: Flaw) -> Bool {
   :missing_tag(_)        => false
   :unknown_view(_)       => false
   :unknown_option(_)     => false
+  :no_url                => false
   :unknown_product(_)    => true
   :other_revision(_, _)  => true
   :unoffered_value(_, _) => true
@@ -50,6 +53,7 @@ pub fn Flaw.explanation(self) -> Text {
     :unknown_option(name) => "is tagged with the option {name}, which its product doesn't have"
     :unoffered_value(option, value) => "shows {option}={value}, which isn't offered"
     :unsold_combination => "shows a combination that isn't sold"
+    :no_url => "has no url"
   }
 }
 
@@ -126,6 +130,7 @@ pub spec fn has_flaw(image: Image, product: Product, flaw: Flaw) -> Bool {
         option.name == name and is_shown(image, product, at) and not option.values.has(value)
       }
     :unsold_combination => shows_nothing_sold(image, product)
+    :no_url => image.url == ""
   }
 }
 

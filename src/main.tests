@@ -230,7 +230,8 @@ test "if any one page of either service can't be read, there's no report" {
     FakeResponse { body: `{"items": [], "next": false}` },
     FakeResponse { body: `{"items": []}` },
     FakeResponse { body: `{"items": [], "Next": null, "paging": {"next": null}}` },
-    FakeResponse { body: `{"items": [{"id": "half"}], "next": null}` },
+    FakeResponse { body: `{"items": [{"url": "half.jpg"}], "next": null}` },
+    FakeResponse { body: `{"items": [{"id": "half", "url": 2}], "next": null}` },
   )
   Peers.stock_shop(paged_shop())
   Peers.spoil(peer, each(0..3), response, times: 10)

@@ -1,8 +1,9 @@
-// An image as the media library sends it, where a tag that isn't set may be absent, null or empty.
+// An image as the media library sends it, where a url or a tag that isn't set may be absent, null
+// or empty.
 import json { Json }
 import ./images { Image, Tags }
 
-pub data Entry is Json { id: Text, url: Text, tags: SentTags? }
+pub data Entry is Json { id: Text, url: Text?, tags: SentTags? }
 
 pub data SentTags { product: Text?, revision: Text?, view: Text?, options: Map<Text, Text?>? }
 
@@ -18,7 +19,7 @@ spec fn sent_option(entry: Entry, name: Text) -> Text? {
 
 pub spec fn describes(entry: Entry, image: Image) -> Bool {
   image.id == entry.id
-    and image.url == entry.url
+    and image.url == (entry.url else "")
     and is_read_as(entry.tags?.product, image.tags.product)
     and is_read_as(entry.tags?.revision, image.tags.revision)
     and is_read_as(entry.tags?.view, image.tags.view)
@@ -38,7 +39,8 @@ fn name_in(tag: Text?) -> Text? {
 pub fn Entry.to_image(self) -> Image {
   claim describes(self, result)
 
-  sent = @tags else return Image { id: @id, url: @url }
+  url = @url else ""
+  sent = @tags else return Image { id: @id, url }
   var tags = Tags {
     product: name_in(sent.product),
     revision: name_in(sent.revision),
@@ -51,5 +53,5 @@ pub fn Entry.to_image(self) -> Image {
     }
   }
 
-  Image { id: @id, url: @url, tags }
+  Image { id: @id, url, tags }
 }

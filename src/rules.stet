@@ -133,7 +133,8 @@ pub proof fn no_required_view_is_left_empty(
   }
 }
 
-// An image that's tagged with an option its product lacks doesn't count, as that may be visible.
+// An image with no address doesn't count. Nor does one that's tagged with an option its product
+// lacks, as that may be visible.
 pub proof fn no_picture_is_taken_again(
   entries: [Entry],
   library: [Image],
@@ -149,7 +150,7 @@ pub proof fn no_picture_is_taken_again(
   spec shot = shots[shot_at]
   spec image = library[image_at]
   spec entry = entries[shot.gallery]
-  claim if every name, _ in image.tags.options {
+  claim if image.url != "" and every name, _ in image.tags.options {
     any option in entry.options { option.name == name }
   } {
     not looks_like(image, entry, entry.views[shot.look.view], shot.sample)
