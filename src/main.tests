@@ -551,6 +551,29 @@ test "a page is given up after four tries" {
   })
 }
 
+// As from a gateway that swaps in its own error page.
+fn mislabelled(status: Int) -> FakeResponse {
+  FakeResponse { status, headers: [("content-encoding", "gzip")], body: "<h1>busy</h1>" }
+}
+
+test "a busy service is tried again, even if its body is wrongly labelled gzip" {
+  peer = each("catalog", "media")
+  Peers.spoil(peer, 0, mislabelled(each(503, 429)), times: 1)
+  with_services(() => {
+    outcome = run_command("")
+    expect outcome.exit_code == 0 and outcome.stdout == demo_report and Peers.tries_of(peer, 0) == 2
+  })
+}
+
+test "a wrongly labelled 503 gets four tries, and a 404 just one" {
+  (status, tries) = each((503, 4), (404, 1))
+  Peers.spoil("media", 0, mislabelled(status), times: 10)
+  with_services(() => {
+    outcome = run_command("")
+    expect outcome.exit_code == 1 and outcome.stdout == "" and Peers.tries_of("media", 0) == tries
+  })
+}
+
 test "a refusal isn't tried again, and the token isn't printed with it" {
   peer = each("catalog", "media")
   Peers.spoil(peer, 0, FakeResponse { status: each(400, 401, 403, 404, 501) }, times: 1)
