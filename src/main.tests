@@ -1,4 +1,5 @@
 // These tests run the real main against fakes of the two services.
+import gzip
 import json
 import random
 import server/scenarios {
@@ -571,6 +572,90 @@ test "a wrongly labelled 503 gets four tries, and a 404 just one" {
   with_services(() => {
     outcome = run_command("")
     expect outcome.exit_code == 1 and outcome.stdout == "" and Peers.tries_of("media", 0) == tries
+  })
+}
+
+fn labelled_gzip(take body: List<u8>) -> FakeResponse {
+  FakeResponse { headers: [("content-encoding", "gzip")], binary_body: body }
+}
+
+fn damaged_page() -> FakeResponse {
+  packed = gzip.compress(demo_images)
+  each(
+    labelled_gzip(copy demo_images),
+    labelled_gzip(copy packed[..packed.size - 6]),
+    labelled_gzip(concat([packed, "junk"])),
+    FakeResponse { headers: [("content-length", "99")], body: "cut off" },
+  )
+}
+
+// It's the demo's images and then spaces, in parts that are compressed separately.
+fn packed_page_of(size: Int) -> FakeResponse {
+  spaces = gzip.compress(" ".repeat(1 << 16))
+  var body = gzip.compress(concat([demo_images, " ".repeat((size - demo_images.size) % (1 << 16))]))
+  for _ in 0..(size - demo_images.size) / (1 << 16) { body.extend(spaces) }
+
+  labelled_gzip(body)
+}
+
+// The library answers with this, `times` times, and the waits that it asks for are to be kept.
+fn expect_tries(take response: FakeResponse, wait_s: Int, times: Int, tries: Int) {
+  if wait_s > 0 { response.headers.push(("retry-after", "{wait_s}")) }
+  Peers.spoil("media", 0, response, times)
+  with_services(() => {
+    outcome = run_command("")
+    (exit_code, stdout) = if tries > times { (0, demo_report) } else { (1, "") }
+    expect outcome.exit_code == exit_code and outcome.stdout == stdout
+
+    calls = Peers.calls.filter(call => call.peer == "media" and start_of(call) == 0)
+    expect calls.size == tries
+    for at in 1..tries {
+      expect calls[at].at - calls[at - 1].at >= max(Duration.from_seconds(wait_s), 250ms)
+    }
+  })
+}
+
+test "a passing failure gets the same tries and waits, whatever its body" {
+  status = each(429, 500, 502, 503, 504)
+  (wait_s, times, tries) = each((0, 1, 2), (0, 4, 4), (40, 3, 4), (50, 3, 3), (200, 1, 1))
+  response = if each(true, false) {
+    damaged_page()
+  } else {
+    each(
+      FakeResponse { body: "" },
+      FakeResponse { body: "<h1>busy</h1>" },
+      FakeResponse { headers: [("content-encoding", "br")], body: "<h1>busy</h1>" },
+      labelled_gzip(gzip.compress(demo_images)),
+    )
+  }
+
+  expect_tries(FakeResponse { ..response, status }, wait_s, times, tries)
+}
+
+test "so does one whose body is too large, before or after it's decompressed" {
+  size = (16 << 20) + 1
+  response = if each(true, false) {
+    packed_page_of(size)
+  } else {
+    FakeResponse { body: " ".repeat(size) }
+  }
+
+  expect_tries(FakeResponse { ..response, status: each(429, 502) }, wait_s: 40, times: 1, tries: 2)
+}
+
+test "a page that's damaged on its way gets four tries too" {
+  (times, tries) = each((3, 4), (4, 4))
+  expect_tries(damaged_page(), wait_s: 0, times, tries)
+}
+
+test "a page is asked for in gzip, and may be 16 MiB once it's decompressed" {
+  (size, exit_code, stdout) = each((16 << 20, 0, demo_report), ((16 << 20) + 1, 1, ""))
+  Peers.spoil("media", 0, packed_page_of(size), times: 1)
+  with_services(() => {
+    outcome = run_command("")
+    expect outcome.exit_code == exit_code and outcome.stdout == stdout
+    expect Peers.tries_of("media", 0) == 1
+    expect Peers.calls.all(call => call.header("accept-encoding") == "gzip")
   })
 }
 
