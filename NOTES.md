@@ -17,6 +17,7 @@ None.
 11. No other build would fill more gaps than the one that's chosen next, and a bigger budget only adds builds at the end.
 12. A sample really has what each of its pictures shows, and never uses up the budget.
 13. Every picture in a gallery has an address, and only such a picture fills a gap.
+14. A page that gets a 429, 500, 502, 503 or 504 is tried again within the limits below, whatever came as its body.
 
 ## Other rules
 - Names and revisions are compared exactly, including case. Revisions have no order, so a newer one is rejected like an older one.
@@ -32,8 +33,8 @@ None.
 - So that every shot can be tagged, the run also fails if a product's id, its revision, a view's name or an option's value is empty. The error names the product. An option's own name may be empty.
 - The error for a malformed product gives its id too, as for an image.
 - A rule may list no values for an option, and then no combination fits that part.
-- A page may be up to 16 MiB. It's tried up to four times, for 30 s each, after a lost call or a 429, 500, 502, 503 or 504, however many other pages needed that. Redirects aren't followed.
-- A page isn't tried again if Retry-After asks for more than about two minutes in all. Nor is one that's cut off by a server that gives no length, since it looks malformed. Both fail the run.
+- A page may be up to 16 MiB, before and after it's decompressed. It's tried up to four times, for 30 s each, after a lost call, damaged gzip or a 429, 500, 502, 503 or 504, however many other pages needed that. Redirects aren't followed.
+- A page isn't tried again if Retry-After asks for more than about two minutes in all, or if the service says `x-should-retry: false`. Nor is one that's cut off by a server that gives no length, since it looks malformed. Each of these fails the run.
 - A token is only sent over https, or to this machine.
 - A plan's counts have commas, as the report's do, even in its last line. The builds are numbered without them, as the shots are.
 - Every sold combination of a product with no required view is complete already.

@@ -126,7 +126,7 @@ They say what's true of a report or a plan if you get one. That good data, optio
 - **Decoding the pages, and writing the reports.** Both reports are compared in full with a plain model's on random shops, including products with no options or views, and options with one value or none. The images' unset tags are sent absent, null and empty at random. Other tests check that decoding tells a null `next` from a missing one, and that an error names the malformed image or product.
 - **Some of what the reports say,** by the same comparison: a gallery's total of gaps, which of an image's flaws is named, the order of views and of tied shots, and which hidden options a shot is given.
 - **The rest of the plan.** That a bigger budget only adds builds at the end, how ties are broken, the order of a sample's or a build's pictures, the count of gaps that are left, the counts of complete combinations, reading the options and a sample's text, what an error names, the warning of a sample that isn't sold, and writing the plan. Plans for random shops are compared in full with a plain model's, with and without a budget, named products and samples. Other tests add a plan's pictures to the library, and check that what's then complete and left is what the plan said.
-- **The calls.** That each page is asked for from the right service by the right cursor, that reading stops at a repeated id or after 1,000 empty pages in a row, and that healthy services do get a report. So are retries, the limits on a page's time and size, that redirects aren't followed, and where tokens are sent. These run against fake services, with failures on any page of either one, and with simulated faults.
+- **The calls.** That each page is asked for from the right service by the right cursor, that reading stops at a repeated id or after 1,000 empty pages in a row, and that healthy services do get a report. So are retries, whatever a failure's body is, decompressing a page, the limits on a page's time and size, that redirects aren't followed, and where tokens are sent. These run against fake services, with failures on any page of either one, and with simulated faults.
 - **Size.** A script runs the built program over real HTTP on three million combinations, and plans 20 builds at ten million, with and without 1,000 samples. Products with many rules are tried with their options in several orders. Nothing proves that a run ends or fits in memory. Indexes and sums that the compiler can't prove safe are checked as it runs, and would stop it with exit code 101.
 
 Nothing can check that an image's tags are true to the picture, or that the catalog is right about what a view shows.

@@ -4,6 +4,7 @@ import json { Json }
 import settings
 import web
 import ./catalog
+import ./downloads { download }
 import ./gallery { is_unambiguous }
 import ./images { Image }
 import ./media
@@ -15,12 +16,7 @@ const max_empty_pages = 1000
 // A service couldn't be read in full, or what it sent makes no sense.
 pub data Unreadable { reason: Text }
 
-fn client_for(url: Url, auth: web.Auth?) -> web.Client {
-  // A budget would refuse a late page its tries. Calls are made one at a time, and the run ends at
-  // the first page that's given up on, so retries can't swamp a service.
-  retry = web.Retry { statuses: [429, 500, 502, 503, 504], first_delay: 500ms, budget: false }
-  web.Client { site: web.site(url), auth, timeout: 30s, retry }
-}
+fn client_for(url: Url, auth: web.Auth?) -> web.Client { web.Client { site: web.site(url), auth } }
 
 pub fn catalog_client() -> web.Client {
   url = settings.url("CATALOG_URL") else fail error.other("CATALOG_URL isn't set")
@@ -48,13 +44,11 @@ fn id_at(page: [u8], path: Str) -> Text? {
 }
 
 fn fetch_page<T: Json + Owned>(api: web.Client, path: Url) -> Page<T> {
-  response = api.request(path, web.Request { decompress: true }) catch e {
-    fail Unreadable { reason: e.operator_message() }
-  }
+  body = download(api, path) catch e { fail Unreadable { reason: e.operator_message() } }
 
   // A strict reader refuses a repeated name, such as two fabrics in one image's tags.
-  json.decode_strict<Page<T>>(response.body, ignores_unknown_names: true) catch e {
-    id = id_at(response.body, e.path) else fail Unreadable { reason: "{e}" }
+  json.decode_strict<Page<T>>(body, ignores_unknown_names: true) catch e {
+    id = id_at(body, e.path) else fail Unreadable { reason: "{e}" }
     fail Unreadable { reason: "{e}, in the item with the id {id}" }
   }
 }
