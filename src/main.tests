@@ -432,6 +432,26 @@ test "null and empty tags don't hide that an image would mislead" {
   })
 }
 
+test "the tags that an image has may be enough to tell that it isn't sold" {
+  images = [
+    ("img-11", "front", `"fabric": "leather", "layout": "corner"`),
+    ("img-12", "front", `"fabric": "velvet", "layout": "corner"`),
+    ("img-13", "room", `"fabric": "velvet", "legs": "steel"`),
+  ].map(((id, view, options)) => {
+    tags = velvet_close_up.replace("close-up", view).replace(`"fabric": "velvet"`, options)
+    "\{\"id\": \"{id}\", \"url\": \"{id}.jpg\", \"tags\": {tags}\}"
+  })
+
+  Peers.stock(items_of(demo_products), items_of(demo_images) + images)
+  unsold = "shows a combination that isn't sold"
+  stdout = demo_report
+    .replace("shoppers: 4 images", "shoppers: 6 images")
+    .replace("the catalog\n", "the catalog\n  img-11 {unsold}\n  img-13 {unsold}\n")
+    .replace("corrected: 1 image", "corrected: 2 images")
+    .replace("img-9 has no legs tag\n", "img-9 has no legs tag\n  img-12 has no legs tag\n")
+  with_services(() => { expect run_command("") == CommandResult { stdout } })
+}
+
 test "a space is still a name" {
   (from, reason) = each(
     (`"harbor-sofa"`, "shows  , which isn't in the catalog"),

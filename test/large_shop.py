@@ -2,15 +2,11 @@
 """Runs the built program over real HTTP, on a shop with millions of combinations."""
 import gc
 import json
-import os
-import subprocess
-import threading
-from http.server import BaseHTTPRequestHandler, ThreadingHTTPServer
-from urllib.parse import parse_qs, urlsplit
+
+from fake_services import collections, run
 
 gc.disable()  # The collector makes reading long JSON several times slower.
 
-PAGE_SIZE = 1000
 LEGS, LAYOUTS, FILLINGS = 10, 25, 4
 
 # The number of fabrics for each sofa. The first has a million combinations before its rules.
@@ -41,37 +37,9 @@ def front_views(name, fabrics):
             yield {"id": f"{name}-{fabric}-{layout}", "url": "front.jpg", "tags": tags}
 
 
-collections = {"/products": [], "/images": []}
 for number, fabric_count in enumerate(FABRIC_COUNTS):
     collections["/products"].append(sofa(f"sofa-{number}", fabric_count))
     collections["/images"].extend(front_views(f"sofa-{number}", fabric_count))
-
-
-class Handler(BaseHTTPRequestHandler):
-    def do_GET(self):
-        url = urlsplit(self.path)
-        items = collections[url.path]
-        start = int(parse_qs(url.query).get("cursor", ["0"])[0])
-        end = start + PAGE_SIZE
-        page = {"items": items[start:end], "next": str(end) if end < len(items) else None}
-        self.send_response(200)
-        self.end_headers()
-        self.wfile.write(json.dumps(page).encode())
-
-    def log_message(self, *_):
-        pass
-
-
-server = ThreadingHTTPServer(("127.0.0.1", 0), Handler)
-threading.Thread(target=server.serve_forever, daemon=True).start()
-address = f"http://127.0.0.1:{server.server_port}"
-environment = {**os.environ, "CATALOG_URL": address, "MEDIA_URL": address}
-
-
-def run(*options, timeout=120):
-    command = [os.environ["PROGRAM"], *options]
-    return subprocess.check_output(command, env=environment, timeout=timeout, text=True)
-
 
 report = json.loads(run("--json"))
 
