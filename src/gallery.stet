@@ -7,17 +7,20 @@ import ./images {
 import ./looks {
   Look, Looks, has_look, has_only_sold, has_true_counts, is_grouped, is_on_sale, looks_of,
 }
-import ./partial_looks { PartialLook, is_sold_with, values_on_sale }
+import ./partial_looks { PartialLook, index_view, is_index_of, is_sold_with }
 import ./product { Combination, Product, has_unique_names, is_sold }
+import ./sample_index { SampleIndex }
 
 pub type Gallery {
   pub readonly product: Product,
   pub readonly looks: Looks,
   pub readonly pictures: Map<Look, List<Image>> = Map(),
 
-  // The values that are sold together, for each list of options that's been asked about. It's kept
-  // because thousands of images may lack the same tag, as they do when an option is new.
-  sold_values: Map<List<Size>, Set<List<Size>>> = Map(),
+  // A view is only indexed once one of its images turns out to need a tag.
+  indexes: Map<Size, SampleIndex> = Map(),
+
+  // Whether each is sold, since thousands of images may have the same few tags.
+  answers: Map<PartialLook, Bool> = Map(),
 }
   claim has_unique_names(@product)
   claim has_only_sold(@product, @looks.groups)
@@ -36,10 +39,9 @@ pub type Gallery {
   claim every _, assigned in @pictures {
     every image in assigned { image.url != "" }
   }
-  claim every options, on_sale in @sold_values {
-    every values: List<Size> {
-      on_sale.has(values) == is_sold_with(@product, options, values)
-    }
+  claim every view, index in @indexes { is_index_of(@product, view, index) }
+  claim every partial, answer in @answers {
+    answer == is_sold_with(@product, partial.options, partial.values)
   }
 
 // Whatever a shopper chose, a picture that they're shown agrees with it in all that can be seen.
@@ -89,11 +91,14 @@ fn Gallery.sells(edit self, partial: PartialLook) -> Bool {
   claim result == is_sold_with(@product, partial.options, partial.values)
   claim identical(@product, old @product) and identical(@pictures, old @pictures)
 
-  if not @sold_values.has(partial.options) {
-    @sold_values[partial.options] = values_on_sale(@product, @looks, partial.view, partial.options)
+  if @answers.get(partial) is some(known) { return known }
+  if not @indexes.has(partial.view) {
+    @indexes[partial.view] = index_view(@product, @looks, partial.view)
   }
 
-  @sold_values[partial.options].has(partial.values)
+  answer = @indexes[partial.view].finds(partial.options, partial.values)
+  @answers[partial] = answer
+  answer
 }
 
 // Fails with a Flaw if the image can't stand for anything that's sold. A flaw that would mislead

@@ -47,11 +47,10 @@ fn breaks_a_rule(image: Image) -> Bool {
 
 test "thousands of pictures may each lack different tags, whether they're sold or not" {
   product = sofa_with_extras()
-  percent_missing = each(10, 50, 90)
   var rng = random.new(1)
   library = List.filled_by(3000, at => {
     var tags = List<(Text, Text)>()
-    cloth = rng.below(cloths)
+    (cloth, percent_missing) = (rng.below(cloths), [10, 50, 90][at % 3])
     for option in product.options {
       // Half of the time the fabric and the piping match. The rest are often a near miss.
       size = option.values.size

@@ -1,6 +1,7 @@
 // Whether anything on sale looks like a picture that's only tagged with some of what it shows.
 import ./looks { Look, Looks, has_look, has_only_sold, is_grouped }
 import ./product { Combination, Product, is_sold }
+import ./sample_index { SampleIndex }
 
 // A view, some of the options that it shows, and a value for each of those.
 pub data PartialLook { view: Size, options: List<Size>, values: List<Size> }
@@ -16,75 +17,71 @@ pub spec fn is_sold_with(product: Product, options: [Size], values: [Size]) -> B
   }
 }
 
-// The values that are sold together, for some of the options that a view shows.
-pub fn values_on_sale(
-  product: Product,
-  looks: Looks,
-  view: Size,
-  options: [Size],
-) -> Set<List<Size>> {
-  proved require view < product.views.size
-  proved require every option in options { product.views[view].shows.has(option) }
-  proved require has_only_sold(product, looks.groups)
+// It tells which values are sold together, for any of the options that the view shows.
+pub spec fn is_index_of(product: Product, view: Size, index: SampleIndex) -> Bool {
+  view < product.views.size and every options: List<Size> {
+    every values: List<Size> {
+      if every option in options { product.views[view].shows.has(option) } {
+        index.matches(options, values) == is_sold_with(product, options, values)
+      }
+    }
+  }
+}
+
+// A combination has the same visible values as its group's sample, so only those are indexed.
+pub fn index_view(product: Product, looks: Looks, view: Size) -> SampleIndex {
+  proved require view < product.views.size and has_only_sold(product, looks.groups)
   proved require every combination: Combination {
     if is_sold(product, combination) { is_grouped(product, looks.groups, view, combination) }
   }
 
-  claim every values: List<Size> { result.has(values) == is_sold_with(product, options, values) }
+  claim is_index_of(product, view, result)
 
-  var on_sale = Set<List<Size>>()
+  var samples = List<[Size]>()
   for look, group in looks.groups {
-    invariant every values in on_sale { is_sold_with(product, options, values) }
-    invariant every done, other in looks.groups {
+    invariant every sample in samples { is_sold(product, sample) }
+    invariant every done, _ in looks.groups {
       if done.view == view and not _rest.has(done) {
-        any values in on_sale { has_values(other.sample, options, values) }
+        any sample in samples { has_look(product, sample, done) }
       }
     }
 
-    if look.view == view { on_sale.add(options.map(option => group.sample[option])) }
+    if look.view == view { samples.push(group.sample) }
   }
 
-  prove every combination: Combination {
+  prove every options: List<Size> {
     every values: List<Size> {
-      if is_sold(product, combination) and has_values(combination, options, values) {
-        on_sale.has(values)
+      if every option in options { product.views[view].shows.has(option) } {
+        (any sample in samples { has_values(sample, options, values) })
+          == is_sold_with(product, options, values)
       }
     }
   } by {
-    sold_values_are_listed(product, looks, view, options, on_sale, combination, values)
+    samples_stand_for_all(product, view, samples, options, values)
   }
 
-  on_sale
+  SampleIndex(samples, product.options.size)
 }
 
-// A combination has the same visible values as its group's sample.
-proof fn sold_values_are_listed(
+proof fn samples_stand_for_all(
   product: Product,
-  looks: Looks,
   view: Size,
+  samples: [[Size]],
   options: [Size],
-  on_sale: Set<List<Size>>,
-  combination: [Size],
-  values: List<Size>,
+  values: [Size],
 ) {
-  require view < product.views.size, has_only_sold(product, looks.groups)
-  require every option in options { product.views[view].shows.has(option) }
-  require every look, group in looks.groups {
-    if look.view == view {
-      any listed in on_sale { has_values(group.sample, options, listed) }
+  require view < product.views.size, product.options.size <= Size.max_items()
+  require every sample in samples { is_sold(product, sample) }
+  require every combination: Combination {
+    if is_sold(product, combination) {
+      any sample in samples {
+        every option in product.views[view].shows { sample.get(option) == combination.get(option) }
+      }
     }
   }
 
-  claim if is_grouped(product, looks.groups, view, combination)
-      and has_values(combination, options, values) {
-    on_sale.has(values)
-  }
-
-  prove every look, group in looks.groups {
-    if look.view == view
-        and has_look(product, combination, look)
-        and has_values(combination, options, values) {
-      has_values(group.sample, options, values)
-    }
+  claim if every option in options { product.views[view].shows.has(option) } {
+    (any sample in samples { has_values(sample, options, values) })
+      == is_sold_with(product, options, values)
   }
 }
