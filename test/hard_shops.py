@@ -41,4 +41,19 @@ def half_tagged_pictures():
     assert plan.startswith("Plan: 20 builds for 20 pictures to fill 61,440 gaps\n")
 
 
+def matching_piping(order):
+    cloths = numbers(3000)
+    options = {"fabric": cloths, "piping": cloths,
+               "layout": numbers(20), "legs": numbers(10), "arms": numbers(5)}
+    rules = [{"if": {"fabric": [cloth]}, "then": {"piping": [cloth]}} for cloth in cloths]
+    views = [{"name": "close-up", "shows": ["fabric", "piping"]}]
+    report, plan = report_and_plan({name: options[name] for name in order.split()}, rules, views)
+    assert "3,000,000 combinations sold" in report
+    assert "Shooting list: 3,000 pictures to fill 3,000,000 gaps" in report
+    assert plan.startswith("Plan: 20 builds for 20 pictures to fill 20,000 gaps\n")
+
+
 half_tagged_pictures()
+matching_piping("fabric piping layout legs arms")
+matching_piping("fabric layout legs arms piping")
+matching_piping("piping layout legs arms fabric")
