@@ -53,7 +53,20 @@ def matching_piping(order):
     assert plan.startswith("Plan: 20 builds for 20 pictures to fill 20,000 gaps\n")
 
 
+def discontinued_combinations():
+    names = "abcdefg"
+    rules = [{"never": {name: [digit] for name, digit in zip(names, f"{at * 997:07}")}}
+             for at in range(10000)]
+    views = [{"name": "front", "shows": ["a", "b", "c"]}]
+    report, plan = report_and_plan({name: numbers(10) for name in names}, rules, views)
+    assert "9,990,000 combinations sold" in report
+    assert "Shooting list: 1,000 pictures to fill 9,990,000 gaps" in report
+    assert plan.startswith("Plan: 20 builds for 20 pictures to fill 199,830 gaps\n")
+    assert "Left: 980 pictures to fill 9,790,170 gaps" in plan
+
+
 half_tagged_pictures()
+discontinued_combinations()
 matching_piping("fabric piping layout legs arms")
 matching_piping("fabric layout legs arms piping")
 matching_piping("piping layout legs arms fabric")
