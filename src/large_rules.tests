@@ -62,3 +62,29 @@ test "each of many fabrics has a rule of its own" {
   rules = List.filled_by(10_000, at => if_then(only("fabric", "{at}"), only("legs", "{at % 4}")))
   expect sold_count([("fabric", 10_000), ("legs", 4), ("size", 25)], rules) == 250_000
 }
+
+// A rule for each of `count` combinations.
+fn discontinued(count: Size, choices_at: fn(Int) -> List<(Text, Int)>) -> List<Rule> {
+  List.filled_by(count, at => {
+    banning(Map.of(choices_at(at), ((name, value)) => (name, ["{value}"])))
+  })
+}
+
+test "thousands of combinations are discontinued one by one" {
+  rules = discontinued(50_000, at => {
+    List.filled_by(parts.size, place => (parts[place], 5 * at / 8.pow(place) % 8))
+  })
+
+  expect sold_count(parts.map(name => (name, Size(8))), rules) == 8.pow(6) - 50_000
+}
+
+test "two large options have to match, with or without other rules that name them all" {
+  matching = numbers(600).map(cloth => if_then(only("fabric", cloth), only("piping", cloth)))
+  dropped = each(0, 600)
+  rules = discontinued(dropped, at => {
+    [("fabric", at), ("piping", at), ("layout", at % 20), ("legs", at / 20 % 15)]
+  })
+
+  sizes: List<(Text, Size)> = [("fabric", 600), ("layout", 20), ("legs", 15), ("piping", 600)]
+  expect sold_count(sizes, matching + rules) == 180_000 - dropped
+}
