@@ -1,6 +1,6 @@
 // A product, its option rules, and the combinations that those leave on sale. Options and their
 // values are referred to by position, since a product can have millions of combinations.
-import ./rule_index { RuleIndex }
+import ./outlooks { Move, Outlook, Rulebook }
 
 pub data Option { name: Text, values: List<Text> }
 
@@ -14,6 +14,14 @@ pub data Condition { option: Size, values: Set<Size> }
 
 // A combination that meets all of the conditions isn't sold.
 pub data Exclusion { conditions: List<Condition> }
+
+pub fn Exclusion.has_condition_on(self, option: Size) -> Bool {
+  @conditions.any(condition => condition.option == option)
+}
+
+pub fn Exclusion.ties_options(self) -> Bool {
+  @conditions.any(condition => condition.option != @conditions[0].option)
+}
 
 // A way to photograph a product. `shows` has the options that can be seen in it.
 pub data View { name: Text, shows: List<Size>, is_required: Bool }
@@ -56,6 +64,10 @@ pub spec fn is_excluded(choices: [Size], exclusions: [Exclusion]) -> Bool {
   any exclusion in exclusions { meets_all(choices, exclusion.conditions) }
 }
 
+pub spec fn is_complete(product: Product, combination: [Size]) -> Bool {
+  combination.size == product.options.size and is_offered(product, combination)
+}
+
 // Each choice so far is one of its option's values.
 spec fn is_offered(product: Product, choices: [Size]) -> Bool {
   choices.size <= product.options.size
@@ -95,105 +107,63 @@ pub spec fn lists_all_sold(product: Product, list: [Combination]) -> Bool {
     }
 }
 
-// The combination is sold, and begins with these choices.
-spec fn continues(product: Product, start: [Size], combination: [Size]) -> Bool {
-  is_sold(product, combination)
-    and start.size <= combination.size
-    and every option, value in start { combination[option] == value }
+// The ways to choose the first few options, and the position of each one's outlook.
+data Starts { choices: List<Combination> = [], outlooks: List<Size> = [] }
+
+spec fn Starts.has(self, start: [Size], outlook: Size) -> Bool {
+  any at, each in @choices { each == start and @outlooks.get(at) == outlook }
 }
 
-// The option's values that no rule forbids after these choices, in order.
-fn Product.open_values(self, rules: RuleIndex, start: [Size], option: Size) -> List<Size> {
-  proved require option < @options.size and identical(rules.exclusions, @exclusions)
-  claim result.all_distinct(value => value)
-  claim every value in result {
-    value < @options[option].values.size and not rules.is_forbidden(start, option, value)
+spec fn Starts.leads_to(self, moves: [List<Move>], longer: [Size], next: Size) -> Bool {
+  any at, start in @choices {
+    @outlooks.get(at) is some(outlook)
+      and moves.get(outlook) is some(listed)
+      and any move in listed { longer == start + [move.value] and next == move.next }
   }
+}
 
-  claim every combination: Combination {
-    if continues(self, start, combination) { result.has(combination[option]) }
-  }
-
-  var open = List<Size>()
-  for value in 0..@options[option].values.size {
-    invariant every earlier in 0..value {
-      rules.is_forbidden(start, option, earlier) or open.has(earlier)
+// They're the first `count` choices of everything that's sold, and their outlooks tell what is.
+spec fn Starts.cover(self, rules: Rulebook, outlooks: [Outlook], count: Size) -> Bool {
+  @outlooks.size == @choices.size
+    and count <= rules.product.options.size
+    and @choices.all_distinct(start => start)
+    and (every at in @outlooks { at < outlooks.size })
+    and (every start in @choices { start.size == count and is_offered(rules.product, start) })
+    and every combination: Combination {
+      if is_complete(rules.product, combination) {
+        is_sold(rules.product, combination) == any at, start in @choices {
+          start == combination[..count]
+            and rules.passes(outlooks[@outlooks[at]], combination, count)
+        }
+      }
     }
-
-    if not rules.forbids(start, option, value) { open.push(value) }
-  }
-
-  open
 }
 
-// The later options whose open values may depend on the choice for this one.
-fn Product.options_tied_to(self, option: Size) -> List<Size> {
-  claim every later in result { later < @options.size }
-
-  var tied = Set<Size>()
-  for exclusion in @exclusions {
-    named = exclusion.conditions.map(condition => condition.option)
-    if named.has(option) { tied.extend(named) }
+// Continues each start with each of its outlook's moves.
+fn Starts.continued(self, moves: [List<Move>]) -> Starts {
+  proved require @outlooks.size == @choices.size and every at in @outlooks { at < moves.size }
+  proved require @choices.all_distinct(start => start)
+    and every start in @choices { start.size == @choices[0].size }
+  proved require every each in moves { each.all_distinct(move => move.value) }
+  claim result.outlooks.size == result.choices.size and result.choices.all_distinct(start => start)
+  claim every at, longer in result.choices { @leads_to(moves, longer, result.outlooks[at]) }
+  claim every at, start in @choices {
+    every move in moves[@outlooks[at]] { result.has(start + [move.value], move.next) }
   }
 
-  tied.keys().filter(other => option < other < @options.size)
-}
-
-// The next option's open values, but for those that would leave one of `tied` with none.
-fn Product.next_values(self, rules: RuleIndex, start: [Size], tied: [Size]) -> List<Size> {
-  proved require start.size < @options.size and identical(rules.exclusions, @exclusions)
-  proved require every later in tied { later < @options.size }
-  claim result.all_distinct(value => value)
-  claim every value in result {
-    value < @options[start.size].values.size and not breaks_a_rule(self, start + [value])
-  }
-
-  claim every combination: Combination {
-    if continues(self, start, combination) { result.has(combination[start.size]) }
-  }
-
-  var values = @open_values(rules, start, start.size)
-  for later in tied {
-    open = @open_values(rules, start, later)
-    values.retain(value => rules.allows_any(start + [value], later, open))
-  }
-
-  values
-}
-
-// Continues each start with each value of the next option that may lead to something sold.
-fn Product.choose(
-  self,
-  rules: RuleIndex,
-  option: Size,
-  starts: [Combination],
-) -> List<Combination> {
-  proved require option < @options.size and identical(rules.exclusions, @exclusions)
-  proved require every start in starts { start.size == option and is_offered(self, start) }
-  proved require starts.all_distinct(start => start)
-  claim result.all_distinct(choices => choices)
-  claim every choices in result {
-    choices.size == option + 1 and is_offered(self, choices) and not breaks_a_rule(self, choices)
-  }
-
-  claim every combination: Combination {
-    if is_sold(self, combination) and starts.has(combination[..option]) {
-      result.has(combination[..option + 1])
-    }
-  }
-
-  tied = @options_tied_to(option)
-  var continued = List<Combination>()
-  for at, start in starts {
-    values = @next_values(rules, start, tied)
-    for done, value in values {
-      invariant every earlier in continued {
-        earlier.size == option + 1
-          and (starts[..at].has(earlier[..option])
-            or earlier[..option] == start and values[..done].has(earlier[option]))
+  var continued = Starts {}
+  for at, start in @choices {
+    listed = moves[@outlooks[at]]
+    for done, move in listed {
+      invariant every earlier in continued.choices {
+        earlier.size == start.size + 1
+          and (@choices[..at].has(earlier[..start.size])
+            or earlier[..start.size] == start
+              and listed[..done].any(each => each.value == earlier[start.size]))
       }
 
-      continued.push(start + [value])
+      continued.choices.push(start + [move.value])
+      continued.outlooks.push(move.next)
     }
   }
 
@@ -206,19 +176,16 @@ pub fn Product.sold_combinations(self) -> List<Combination> {
   claim lists_all_sold(self, result)
 
   if @exclusions.any(exclusion => exclusion.conditions.is_empty()) { return [] }
-  rules = RuleIndex(self)
+  rules = Rulebook(self)
+  var outlooks: List<Outlook> = [rules.first_outlook()]
+  var starts = Starts { choices: [[]], outlooks: [0] }
   for option in 0..@options.size {
-    if @open_values(rules, [], option).is_empty() { return [] }
+    invariant starts.cover(rules, outlooks, option)
+
+    step = rules.step(outlooks, option)
+    starts = starts.continued(step.moves)
+    outlooks = take step.outlooks
   }
 
-  var starts: List<Combination> = [[]]
-  for option in 0..@options.size {
-    invariant every combination: Combination {
-      if is_sold(self, combination) { starts.has(combination[..option]) }
-    }
-
-    starts = @choose(rules, option, starts)
-  }
-
-  starts
+  take starts.choices
 }
