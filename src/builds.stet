@@ -323,6 +323,7 @@ fn use_samples(
   subject = galleries[at].product
   var used = List<UsedSample>()
   for turn, sample in showroom {
+    // The samples so far have taken just what they can give, and the rest is still wanted.
     invariant uses_showroom(galleries[at], at, showroom[..turn], used)
     invariant every look: Look {
       wanted.has(look) == needs_build(galleries[at], showroom[..turn], look)

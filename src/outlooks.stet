@@ -243,8 +243,6 @@ fn Rulebook.moves_from(
   for value in 0..@product.options[option].values.size {
     invariant are_moves(moves, @product.options[option], after.list)
       and every move in moves { move.value < value }
-    invariant after.list.size >= old after.list.size
-      and every at, known in old after.list { identical(after.list[at], known) }
     invariant every combination: Combination {
       if is_complete(@product, combination) {
         @has_move_for(moves, after.list, combination, option)

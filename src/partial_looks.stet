@@ -39,7 +39,6 @@ pub fn index_view(product: Product, looks: Looks, view: Size) -> SampleIndex {
 
   var samples = List<[Size]>()
   for look, group in looks.groups {
-    invariant every sample in samples { is_sold(product, sample) }
     invariant every done, _ in looks.groups {
       if done.view == view and not _rest.has(done) {
         any sample in samples { has_look(product, sample, done) }

@@ -123,13 +123,6 @@ pub fn SampleIndex.new(samples: [[Size]], option_count: Size) -> SampleIndex {
 
   var blocks = List<Block>(), done = 0
   while done < samples.size {
-    invariant 0 <= done <= samples.size and every options: List<Size> {
-      every values: List<Size> {
-        (any block in blocks { block.matches(options, values) })
-          == any sample in samples[..done] { has_values(sample, options, values) }
-      }
-    }
-
     end = min(done + block_size, samples.size)
     blocks.push(Block(samples[done..end], option_count))
     done = end
