@@ -96,9 +96,10 @@ They say what's true of a report or a plan if you get one. That good data, optio
 
 **The images**
 - A tag is taken as missing exactly when it's absent, null or empty, and otherwise as the text that was sent. So an empty tag is never compared with the catalog.
+- Every image in a gallery has a `url` that was sent as text and isn't empty, and only such an image fills a gap.
 - An image in a gallery is tagged with that product and revision, and with the same view and visible options as each combination that it stands for.
-- Every image whose tags match something that's sold in that way is in the gallery, unless it's also tagged with an option that its product lacks.
-- Every other image is rejected, so none is lost, and none is both shown and rejected. The flaw that's recorded for it is true of its tags.
+- Every image whose tags match something that's sold in that way is in the gallery, unless it has no address, or it's also tagged with an option that its product lacks.
+- Every other image is rejected, so none is lost, and none is both shown and rejected. The flaw that's recorded for it is true of it.
 - A rejected image of a listed product counts as misleading exactly when it's tagged with another revision, or its view is known and nothing on sale matches its tags for the visible options. An image of an unlisted product counts as misleading too, but that's only tested.
 
 **The shooting list**
@@ -123,16 +124,16 @@ They say what's true of a report or a plan if you get one. That good data, optio
 - No two products or images in a report have the same id.
 
 ## What's only tested
-- **Decoding the pages, and writing the reports.** Both reports are compared in full with a plain model's on random shops, including products with no options or views, and options with one value or none. The images' unset tags are sent absent, null and empty at random. Other tests check that decoding tells a null `next` from a missing one, and that an error names the malformed image or product.
+- **Decoding the pages, and writing the reports.** Both reports are compared in full with a plain model's on random shops, including products with no options or views, and options with one value or none. The images' unset tags and addresses are sent absent, null and empty at random. Other tests check that decoding tells a null `next` from a missing one, and that an error names the malformed image or product.
 - **Some of what the reports say,** by the same comparison: a gallery's total of gaps, which of an image's flaws is named, the order of views and of tied shots, and which hidden options a shot is given.
 - **The rest of the plan.** That a bigger budget only adds builds at the end, how ties are broken, the order of a sample's or a build's pictures, the count of gaps that are left, the counts of complete combinations, reading the options and a sample's text, what an error names, the warning of a sample that isn't sold, and writing the plan. Plans for random shops are compared in full with a plain model's, with and without a budget, named products and samples. Other tests add a plan's pictures to the library, and check that what's then complete and left is what the plan said.
 - **The calls.** That each page is asked for from the right service by the right cursor, that reading stops at a repeated id or after 1,000 empty pages in a row, and that healthy services do get a report. So are retries, whatever a failure's body is, decompressing a page, the limits on a page's time and size, that redirects aren't followed, and where tokens are sent. These run against fake services, with failures on any page of either one, and with simulated faults.
-- **Size.** A script runs the built program over real HTTP on three million combinations, and plans 20 builds at ten million, with and without 1,000 samples. Products with many rules are tried with their options in several orders. Nothing proves that a run ends or fits in memory. Indexes and sums that the compiler can't prove safe are checked as it runs, and would stop it with exit code 101.
+- **Size.** A script runs the built program over real HTTP on three million combinations, and plans 20 builds at ten million, with and without 1,000 samples. Another runs the three shops in the last table below, and holds each report and plan to 20 s and 4 GB. Products with many rules, and libraries with many tags missing, are tried with their options in several orders. Nothing proves that a run ends or fits in memory. Indexes and sums that the compiler can't prove safe are checked as it runs, and would stop it with exit code 101.
 
 Nothing can check that an image's tags are true to the picture, or that the catalog is right about what a view shows.
 
 ## Size
-The program is meant for at most 10 million combinations in a product, though it doesn't refuse more. One product's sold combinations are all in memory at once. A product with 10 million took 2 s and 900 MB, and one with 40 million took 8 s and 3.5 GB. Each different picture that a view could need is kept too, for all products: 10 million of those took 15 s and 4 GB.
+The program is meant for at most 10 million sold combinations in a product, though it doesn't refuse more. One product's sold combinations are all in memory at once. A product with 10 million took 2 s and 1 GB, and one with 40 million took 7 s and 4 GB. Each different picture that a view could need is kept too, for all products: 10 million of those took 15 s and 4 GB.
 
 Products are planned one at a time too. These plans were measured with an empty library:
 
@@ -146,5 +147,15 @@ Products are planned one at a time too. These plans were measured with an empty 
 | 10 million | 10 million | 3 | full, 10 million builds | 34 s | 6.5 GB |
 
 Adding 15,000 samples to a plan for 10 million combinations made little difference to its time or memory. Each sample is compared with each product, so with 50,000 products, 1,000 samples added 1 s and 40,000 added 29 s.
+
+Missing tags and long lists of rules add little:
+
+| Shop | Sold | Report | Plan of 20 builds |
+|-|-|-|-|
+| 12 options, and 1,000 pictures of them all that each lack 30% of their tags | 4.6 million | 4 s, 2.2 GB | 6 s, 2.7 GB |
+| 3,000 fabrics whose piping has to match, listed second, last or first | 3 million | 2 s, 950 MB | 3 s, 1.3 GB |
+| 10,000 combinations discontinued by a rule each | 10 million | 2 s, 1.4 GB | 3 s, 1.4 GB |
+
+Rules that make two options match take memory by the square of their number of values, so with 6,000 fabrics a plan took 4 GB.
 
 Combinations are listed an option at a time, in the catalog's order, looking one rule ahead. So a product with few on sale can still take minutes and gigabytes, if its first options limit each other only through a chain of later ones. To avoid that, list the options that decide others first.
