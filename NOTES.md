@@ -5,19 +5,15 @@ None.
 
 ## Rules that must always hold
 1. A shopper is never shown a picture of another product or design revision, or one in which a visible option differs from what they chose.
-2. The studio is never asked to photograph a combination that isn't sold.
+2. The studio is never asked to photograph a combination that isn't sold, or a build or a sample that lacks what its picture is to show.
 3. Once the shooting list is shot, every combination that's sold has a picture in every required view.
-4. The studio is never asked for a picture that we already have, or for the same picture twice.
-5. The pictures that fill the most gaps come first.
-6. If either service can't be read in full, I get an error, and never a report or a plan on part of the data.
-7. A tag that's absent, null or empty gives the same report or plan, and never counts as a match.
-8. I get a report or a plan only after each service has said outright that its page is the last.
-9. Every build is a combination that's sold, and really has what each of its pictures shows.
-10. Each picture on the shooting list, for the products planned, is taken on exactly one sample or build, or counted as left, and no other picture is. With no budget, none is left.
-11. No other build would fill more gaps than the one that's chosen next, and a bigger budget only adds builds at the end.
-12. A sample really has what each of its pictures shows, and never uses up the budget.
-13. Every picture in a gallery has an address, and only such a picture fills a gap.
-14. A page that gets a 429, 500, 502, 503 or 504 is tried again within the limits below, whatever came as its body.
+4. The studio is never asked for a picture that we already have, or for the same picture twice. In a plan, each picture on the planned products' shooting list is taken on exactly one sample or build, or counted as left, and no other picture is. With no budget, none is left.
+5. The pictures that fill the most gaps come first, and no other build would fill more gaps than the one that's chosen next.
+6. A bigger budget only adds builds at the end, and a sample never uses up the budget.
+7. I get a report or a plan only after both services have been read in full, up to a page that says outright that it's the last. Otherwise I get an error.
+8. A page that gets a 429, 500, 502, 503 or 504 is tried again within the limits below, whatever came as its body, unless the service says `x-should-retry: false`.
+9. A tag that's absent, null or empty gives the same report or plan, and never counts as a match.
+10. Every picture in a gallery has an address, and only such a picture fills a gap.
 
 ## Other rules
 - Names and revisions are compared exactly, including case. Revisions have no order, so a newer one is rejected like an older one.
@@ -34,7 +30,7 @@ None.
 - The error for a malformed product gives its id too, as for an image.
 - A rule may list no values for an option, and then no combination fits that part.
 - A page may be up to 16 MiB, before and after it's decompressed. It's tried up to four times, for 30 s each, after a lost call, damaged gzip or a 429, 500, 502, 503 or 504, however many other pages needed that. Redirects aren't followed.
-- A page isn't tried again if Retry-After asks for more than about two minutes in all, or if the service says `x-should-retry: false`. Nor is one that's cut off by a server that gives no length, since it looks malformed. Each of these fails the run.
+- A page isn't tried again if Retry-After asks for more than about two minutes in all. Nor is one that's cut off by a server that gives no length, since it looks malformed. Either fails the run.
 - A token is only sent over https, or to this machine.
 - A plan's counts have commas, as the report's do, even in its last line. The builds are numbered without them, as the shots are.
 - Every sold combination of a product with no required view is complete already.

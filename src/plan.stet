@@ -63,7 +63,7 @@ pub spec fn has_best_first(galleries: [Gallery], showroom: [Sample], builds: [Bu
   }
 }
 
-// Rules 9 to 12 of NOTES.md, but for how the plans for two budgets compare.
+// What rules 2, 4, 5 and 6 of NOTES.md say of a plan, but for how those for two budgets compare.
 pub spec fn is_plan_for(
   plan: Plan,
   galleries: [Gallery],

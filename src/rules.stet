@@ -1,5 +1,6 @@
-// Rules 1 to 4 of NOTES.md, from the side of the shopper and the studio. They're worded in the
-// names that the two services send, so they don't rest on how the program numbers or groups things.
+// What rules 1 to 4 of NOTES.md promise the shopper and the studio about a report. The claims are
+// worded in the names that the two services send, so they don't rest on how the program numbers or
+// groups things.
 import ./catalog { Entry, ViewEntry, describes, has_one_of, sells }
 import ./gallery { Gallery, are_galleries_of }
 import ./images { Image, is_picture_of }
