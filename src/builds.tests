@@ -1,6 +1,6 @@
 import ./gallery { assign }
 import ./product { Product }
-import ./samples { close_up, exclusion, front, sofa }
+import ./fixtures { close_up, exclusion, front, sofa }
 
 // The combination, and the view and the gaps of each picture.
 fn summary(chosen: Build) -> (Combination, List<(Size, Int)>) {

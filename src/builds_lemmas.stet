@@ -129,6 +129,6 @@ proof fn no_gain_means_none_wanted(
   claim every look, _ in wanted {
     any amount in amounts { amount > 0 }
   } by {
-    if sold.find(gallery.looks.groups[look].sample) is some(at) { prove amounts[at] > 0 }
+    if sold.find(gallery.looks.groups[look].first) is some(at) { prove amounts[at] > 0 }
   }
 }

@@ -9,7 +9,7 @@ import ./looks {
 }
 import ./partial_looks { PartialLook, index_view, is_index_of, is_sold_with }
 import ./product { Combination, Product, has_unique_names, is_sold }
-import ./sample_index { SampleIndex }
+import ./combination_index { CombinationIndex }
 
 pub type Gallery {
   pub readonly product: Product,
@@ -17,7 +17,7 @@ pub type Gallery {
   pub readonly pictures: Map<Look, List<Image>> = Map(),
 
   // A view is only indexed once one of its images turns out to need a tag.
-  indexes: Map<Size, SampleIndex> = Map(),
+  indexes: Map<Size, CombinationIndex> = Map(),
 
   // Whether each is sold, since thousands of images may have the same few tags.
   answers: Map<PartialLook, Bool> = Map(),

@@ -1,4 +1,4 @@
-import ./samples { close_up, front, picture, sofa }
+import ./fixtures { close_up, front, picture, sofa }
 
 test "an image closes a gap for each combination that it stands for" {
   var gallery = Gallery(sofa())

@@ -1,4 +1,4 @@
-import ./samples { picture, sofa }
+import ./fixtures { picture, sofa }
 
 fn linen_close_up() -> Image { picture("a", "close-up", [("fabric", "linen")]) }
 

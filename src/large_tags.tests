@@ -4,7 +4,7 @@ import random
 import ./gallery { assign }
 import ./images { Image }
 import ./product { Exclusion, Option, Product, View }
-import ./samples { exclusion, picture, sofa }
+import ./fixtures { exclusion, picture, sofa }
 
 const cloths = 70
 const extras = 13

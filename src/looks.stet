@@ -5,7 +5,7 @@ import ./product { Combination, Product, is_sold, lists_all_sold }
 pub data Look { view: Size, values: List<Size> }
 
 // The sold combinations that share a look: how many there are, and the first of them.
-pub data Group { count: Int, sample: Combination }
+pub data Group { count: Int, first: Combination }
 
 // `sold` is what was counted. It takes no memory, since only claims can read it.
 pub data Looks { sold: ProofOnly<List<Combination>>, sold_count: Size, groups: Map<Look, Group> }
@@ -22,10 +22,10 @@ pub spec fn is_on_sale(product: Product, look: Look) -> Bool {
   }
 }
 
-// Each group's sample is sold, and has the group's look.
+// Each group's first combination is sold, and has the group's look.
 pub spec fn has_only_sold(product: Product, groups: Map<Look, Group>) -> Bool {
   every look, group in groups {
-    is_sold(product, group.sample) and has_look(product, group.sample, look)
+    is_sold(product, group.first) and has_look(product, group.first, look)
   }
 }
 
@@ -92,7 +92,7 @@ fn add_view(edit groups: Map<Look, Group>, product: Product, view: Size, sold: [
     if edit groups.get(look) is some(group) {
       group.count += 1
     } else {
-      groups[look] = Group { count: 1, sample: combination }
+      groups[look] = Group { count: 1, first: combination }
     }
   }
 }

@@ -1,5 +1,5 @@
 import ./product { View }
-import ./samples { exclusion, sofa }
+import ./fixtures { exclusion, sofa }
 
 fn counts_in(product: Product, view: Size) -> List<(List<Size>, Int)> {
   looks_of(product).groups.filter_map((look, group) => {
@@ -12,10 +12,10 @@ test "a front view tells the legs apart, and a close-up doesn't" {
   expect counts_in(sofa(), 1) == [([0], 2), ([1], 4)]
 }
 
-test "a sample's hidden options follow the rules too" {
+test "the hidden options of a group's first combination follow the rules too" {
   no_velvet_on_oak = Product { ..sofa(), exclusions: [exclusion([(0, 0), (1, 0)])] }
   expect looks_of(no_velvet_on_oak).groups.get(Look { view: 1, values: [0] })
-    == Group { count: 2, sample: [0, 1, 0] }
+    == Group { count: 2, first: [0, 1, 0] }
 }
 
 test "a fabric that goes with no legs has no close-up" {

@@ -1,7 +1,7 @@
 // Whether anything on sale looks like a picture that's only tagged with some of what it shows.
 import ./looks { Look, Looks, has_look, has_only_sold, is_grouped }
 import ./product { Combination, Product, is_sold }
-import ./sample_index { SampleIndex }
+import ./combination_index { CombinationIndex }
 
 // A view, some of the options that it shows, and a value for each of those.
 pub data PartialLook { view: Size, options: List<Size>, values: List<Size> }
@@ -18,7 +18,7 @@ pub spec fn is_sold_with(product: Product, options: [Size], values: [Size]) -> B
 }
 
 // It tells which values are sold together, for any of the options that the view shows.
-pub spec fn is_index_of(product: Product, view: Size, index: SampleIndex) -> Bool {
+pub spec fn is_index_of(product: Product, view: Size, index: CombinationIndex) -> Bool {
   view < product.views.size and every options: List<Size> {
     every values: List<Size> {
       if every option in options { product.views[view].shows.has(option) } {
@@ -28,8 +28,8 @@ pub spec fn is_index_of(product: Product, view: Size, index: SampleIndex) -> Boo
   }
 }
 
-// A combination has the same visible values as its group's sample, so only those are indexed.
-pub fn index_view(product: Product, looks: Looks, view: Size) -> SampleIndex {
+// A combination has the same visible values as the first of its group, so only those are indexed.
+pub fn index_view(product: Product, looks: Looks, view: Size) -> CombinationIndex {
   proved require view < product.views.size and has_only_sold(product, looks.groups)
   proved require every combination: Combination {
     if is_sold(product, combination) { is_grouped(product, looks.groups, view, combination) }
@@ -37,50 +37,50 @@ pub fn index_view(product: Product, looks: Looks, view: Size) -> SampleIndex {
 
   claim is_index_of(product, view, result)
 
-  var samples = List<[Size]>()
+  var firsts = List<[Size]>()
   for look, group in looks.groups {
     invariant every done, _ in looks.groups {
       if done.view == view and not _rest.has(done) {
-        any sample in samples { has_look(product, sample, done) }
+        any first in firsts { has_look(product, first, done) }
       }
     }
 
-    if look.view == view { samples.push(group.sample) }
+    if look.view == view { firsts.push(group.first) }
   }
 
   prove every options: List<Size> {
     every values: List<Size> {
       if every option in options { product.views[view].shows.has(option) } {
-        (any sample in samples { has_values(sample, options, values) })
+        (any first in firsts { has_values(first, options, values) })
           == is_sold_with(product, options, values)
       }
     }
   } by {
-    samples_stand_for_all(product, view, samples, options, values)
+    firsts_stand_for_all(product, view, firsts, options, values)
   }
 
-  SampleIndex(samples, product.options.size)
+  CombinationIndex(firsts, product.options.size)
 }
 
-proof fn samples_stand_for_all(
+proof fn firsts_stand_for_all(
   product: Product,
   view: Size,
-  samples: [[Size]],
+  firsts: [[Size]],
   options: [Size],
   values: [Size],
 ) {
   require view < product.views.size, product.options.size <= Size.max_items()
-  require every sample in samples { is_sold(product, sample) }
+  require every first in firsts { is_sold(product, first) }
   require every combination: Combination {
     if is_sold(product, combination) {
-      any sample in samples {
-        every option in product.views[view].shows { sample.get(option) == combination.get(option) }
+      any first in firsts {
+        every option in product.views[view].shows { first.get(option) == combination.get(option) }
       }
     }
   }
 
   claim if every option in options { product.views[view].shows.has(option) } {
-    (any sample in samples { has_values(sample, options, values) })
+    (any first in firsts { has_values(first, options, values) })
       == is_sold_with(product, options, values)
   }
 }

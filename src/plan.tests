@@ -1,4 +1,4 @@
-import ./samples { sofa }
+import ./fixtures { sofa }
 
 fn sofa_and_chair() -> List<Gallery> {
   [Gallery(sofa()), Gallery(Product { ..sofa(), id: "chair", exclusions: [] })]

@@ -1,4 +1,4 @@
-import ./samples { exclusion, sofa }
+import ./fixtures { exclusion, sofa }
 
 test "a rule removes just the combinations that meet all of its conditions" {
   expect sofa().sold_combinations()

@@ -70,7 +70,7 @@ pub proof fn only_what_is_sold_is_shot(
   shots: [Shot],
 ) {
   require is_report_on(entries, library, galleries, shots)
-  claim every shot in shots { sells(entries[shot.gallery], shot.sample) }
+  claim every shot in shots { sells(entries[shot.gallery], shot.combination) }
 }
 
 // The two combinations have the same value for each option that the view shows.
@@ -112,7 +112,7 @@ pub proof fn no_required_view_is_left_empty(
     or any shot in shots {
       shot.gallery == at
         and shot.look.view == view
-        and look_alike(entries[at], entries[at].views[view], shot.sample, chosen)
+        and look_alike(entries[at], entries[at].views[view], shot.combination, chosen)
     }
 
   spec entry = entries[at]
@@ -127,10 +127,10 @@ pub proof fn no_required_view_is_left_empty(
     if shot.gallery == at
         and shot.look.view == view
         and has_look(gallery.product, chosen, shot.look) {
-      look_alike(entry, entry.views[view], shot.sample, chosen)
+      look_alike(entry, entry.views[view], shot.combination, chosen)
     }
   } by {
-    same_look_is_alike(entry, gallery.product, shot.look, shot.sample, chosen)
+    same_look_is_alike(entry, gallery.product, shot.look, shot.combination, chosen)
   }
 }
 
@@ -154,8 +154,8 @@ pub proof fn no_picture_is_taken_again(
   claim if image.url != "" and every name, _ in image.tags.options {
     any option in entry.options { option.name == name }
   } {
-    not looks_like(image, entry, entry.views[shot.look.view], shot.sample)
+    not looks_like(image, entry, entry.views[shot.look.view], shot.combination)
   }
 
-  names_match_positions(image, entry, galleries[shot.gallery].product, shot.sample, shot.look)
+  names_match_positions(image, entry, galleries[shot.gallery].product, shot.combination, shot.look)
 }

@@ -4,14 +4,14 @@ import ./gallery { Gallery, is_missing }
 import ./looks { Look, count_with_look, has_look }
 import ./product { Combination, Product, is_sold }
 
-// `gallery` is a position in the list of galleries, and `sample` is the combination to photograph.
-pub data Shot { gallery: Size, look: Look, sample: Combination, gaps_filled: Int }
+// `gallery` is a position in the list of galleries, and `combination` is the one to photograph.
+pub data Shot { gallery: Size, look: Look, combination: Combination, gaps_filled: Int }
 
-// The name and the value of each option that the sample has, but the picture won't show.
+// The name and the value of each option that the combination has, but the picture won't show.
 pub fn Shot.hidden_choices(self, product: Product) -> List<(Text, Text)> {
   var hidden = List<(Text, Text)>()
   for at, option in product.options {
-    if not product.views[@look.view].shows.has(at) { hidden.push(option.choice(@sample[at])) }
+    if not product.views[@look.view].shows.has(at) { hidden.push(option.choice(@combination[at])) }
   }
 
   hidden
@@ -22,8 +22,8 @@ pub fn Shot.hidden_choices(self, product: Product) -> List<(Text, Text)> {
 spec fn is_needed(galleries: [Gallery], shot: Shot) -> Bool {
   gallery = galleries.get(shot.gallery) else return false
   gallery.looks.groups.has(shot.look)
-    and is_sold(gallery.product, shot.sample)
-    and has_look(gallery.product, shot.sample, shot.look)
+    and is_sold(gallery.product, shot.combination)
+    and has_look(gallery.product, shot.combination, shot.look)
     and gallery.product.views[shot.look.view].is_required
     and not gallery.pictures.has(shot.look)
     and shot.gaps_filled == count_with_look(gallery.product, gallery.looks.sold, shot.look)
@@ -50,7 +50,7 @@ fn shots_for(galleries: [Gallery], at: Size) -> List<Shot> {
   var shots = List<Shot>()
   for look, group in galleries[at].looks.groups {
     if galleries[at].has_gaps_in(look) {
-      shots.push(Shot { gallery: at, look, sample: group.sample, gaps_filled: group.count })
+      shots.push(Shot { gallery: at, look, combination: group.first, gaps_filled: group.count })
     }
   }
 
@@ -88,7 +88,7 @@ pub proof fn lists_what_is_missing(shots: [Shot], galleries: [Gallery], at: Size
 
   if galleries[at].looks.groups.get(look) is some(group) {
     prove every other: Look {
-      if other.view == look.view and has_look(galleries[at].product, group.sample, other) {
+      if other.view == look.view and has_look(galleries[at].product, group.first, other) {
         other == look
       }
     }

@@ -1,5 +1,5 @@
 import ./gallery { assign }
-import ./samples { close_up, front, sofa }
+import ./fixtures { close_up, front, sofa }
 
 fn summary(shot: Shot) -> (Size, List<Size>, Int) {
   (shot.look.view, shot.look.values, shot.gaps_filled)
@@ -23,7 +23,7 @@ test "a picture of an old revision is taken again, and no other is" {
   library[4].tags.revision = "A"
   look = Look { view: 0, values: [1, 1] }
   expect shooting_list(assign([sofa()], library).galleries)
-    == [Shot { gallery: 0, look, sample: [1, 1, 0], gaps_filled: 2 }]
+    == [Shot { gallery: 0, look, combination: [1, 1, 0], gaps_filled: 2 }]
 }
 
 test "the products share one ranking" {

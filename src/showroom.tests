@@ -1,4 +1,4 @@
-import ./samples { sofa }
+import ./fixtures { sofa }
 
 fn described(id: Str, choices: [(Text, Text)]) -> Description {
   Description { id, choices: Map.of_pairs(choices) }

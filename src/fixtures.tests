@@ -1,4 +1,4 @@
-// Sample data that several modules' tests share.
+// The products and images that several modules' tests share.
 import ./images { Image, Tags }
 import ./product { Condition, Exclusion, Option, Product, View }
 

@@ -30,7 +30,7 @@ fn holders_of(digits: [Size]) -> Holders {
   holders
 }
 
-// One option's value in each of a block's samples.
+// One option's value in each of a block's combinations.
 type Column { high: Holders, low: Holders }
 
 spec fn Column.has(self, at: Int, value: Size) -> Bool {
@@ -71,17 +71,20 @@ spec fn Block.matches(self, options: [Size], values: [Size]) -> Bool {
   }
 }
 
-fn Block.new(samples: [[Size]], option_count: Size) -> Block {
-  proved require every sample in samples { sample.size == option_count }
+fn Block.new(combinations: [[Size]], option_count: Size) -> Block {
+  proved require every combination in combinations { combination.size == option_count }
   claim every options: List<Size> {
     every values: List<Size> {
       result.matches(options, values)
-        == any sample in samples { has_values(sample, options, values) }
+        == any combination in combinations { has_values(combination, options, values) }
     }
   }
 
-  columns = List.filled_by(option_count, option => Column(samples.map(sample => sample[option])))
-  Block { size: samples.size, columns }
+  columns = List.filled_by(
+    option_count,
+    option => Column(combinations.map(combination => combination[option])),
+  )
+  Block { size: combinations.size, columns }
 }
 
 fn Block.finds(self, options: [Size], values: [Size]) -> Bool {
@@ -106,33 +109,33 @@ fn Block.finds(self, options: [Size], values: [Size]) -> Bool {
   left.first_from(0) is not none
 }
 
-pub type SampleIndex { blocks: List<Block> }
+pub type CombinationIndex { blocks: List<Block> }
 
-pub spec fn SampleIndex.matches(self, options: [Size], values: [Size]) -> Bool {
+pub spec fn CombinationIndex.matches(self, options: [Size], values: [Size]) -> Bool {
   any block in @blocks { block.matches(options, values) }
 }
 
-pub fn SampleIndex.new(samples: [[Size]], option_count: Size) -> SampleIndex {
-  proved require every sample in samples { sample.size == option_count }
+pub fn CombinationIndex.new(combinations: [[Size]], option_count: Size) -> CombinationIndex {
+  proved require every combination in combinations { combination.size == option_count }
   claim every options: List<Size> {
     every values: List<Size> {
       result.matches(options, values)
-        == any sample in samples { has_values(sample, options, values) }
+        == any combination in combinations { has_values(combination, options, values) }
     }
   }
 
   var blocks = List<Block>(), done = 0
-  while done < samples.size {
-    end = min(done + block_size, samples.size)
-    blocks.push(Block(samples[done..end], option_count))
+  while done < combinations.size {
+    end = min(done + block_size, combinations.size)
+    blocks.push(Block(combinations[done..end], option_count))
     done = end
   }
 
-  SampleIndex { blocks }
+  CombinationIndex { blocks }
 }
 
-// Whether one of the samples has these values for these options.
-pub fn SampleIndex.finds(self, options: [Size], values: [Size]) -> Bool {
+// Whether one of the combinations has these values for these options.
+pub fn CombinationIndex.finds(self, options: [Size], values: [Size]) -> Bool {
   claim result == @matches(options, values)
 
   @blocks.any(block => block.finds(options, values))
