@@ -86,7 +86,7 @@ An image whose `url` is empty, null or absent is in no gallery and fills no gap.
 A tag that's null or the empty text is treated as if it were absent, even for an option that the product doesn't have. So are a null `tags` and a null `options`. Any other text is a name, even a space. A tag of another type, such as a number or a list, fails the run, and the error gives the image's id if it has one.
 
 ## What's proved
-The proofs start from the pages once their JSON has been decoded, and end at the galleries, rejections, shots, samples and builds that are handed over for printing. They hold for any catalog and library. [src/rules.stet](src/rules.stet) states the main ones for the report and [src/plan.stet](src/plan.stet) those for the plan, and src/main.stet ties them to what's printed.
+The proofs start from the pages once their JSON has been decoded, and end at the galleries, rejections, shots, samples and builds that are handed over for printing. They hold for any catalog and library. [src/promises.stet](src/promises.stet) states the main ones for the report and [src/plan.stet](src/plan.stet) those for the plan, and src/main.stet ties them to what's printed.
 
 They say what's true of a report or a plan if you get one. That good data, options and samples always get one is only tested.
 

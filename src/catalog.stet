@@ -27,7 +27,7 @@ pub data Invalid { reason: Text }
 // ## What an entry means, as README.md says it
 
 // The combination has one value for each option.
-spec fn is_complete(options: [Option], combination: [Size]) -> Bool {
+spec fn is_combination_of(options: [Option], combination: [Size]) -> Bool {
   combination.size == options.size
     and every at, value in combination { value < options[at].values.size }
 }
@@ -55,7 +55,7 @@ spec fn breaks(options: [Option], combination: [Size], rule: Rule) -> Bool {
 }
 
 pub spec fn sells(entry: Entry, combination: [Size]) -> Bool {
-  is_complete(entry.options, combination)
+  is_combination_of(entry.options, combination)
     and every rule in entry.rules { not breaks(entry.options, combination, rule) }
 }
 
@@ -191,7 +191,7 @@ fn conditions_of(options: [Option], selection: Selection) -> List<Condition> {
 fn opposite(options: [Option], condition: Condition) -> Condition {
   proved require condition.option < options.size
   claim every combination: Combination {
-    if is_complete(options, combination) {
+    if is_combination_of(options, combination) {
       meets(combination, result) != meets(combination, condition)
     }
   }
@@ -212,7 +212,7 @@ fn opposite(options: [Option], condition: Condition) -> Condition {
 fn unless_all(options: [Option], given: List<Condition>, needed: [Condition]) -> List<Exclusion> {
   proved require every condition in needed { condition.option < options.size }
   claim every combination: Combination {
-    if is_complete(options, combination) {
+    if is_combination_of(options, combination) {
       is_excluded(combination, result)
         == (meets_all(combination, given) and not meets_all(combination, needed))
     }
@@ -231,7 +231,7 @@ fn exclusions_of(options: [Option], rule: Rule) -> List<Exclusion> {
   claim succeeds == is_valid_rule(options, rule)
   claim if succeeds {
     every combination: Combination {
-      if is_complete(options, combination) {
+      if is_combination_of(options, combination) {
         is_excluded(combination, result) == breaks(options, combination, rule)
       }
     }
@@ -259,7 +259,7 @@ fn read_rules(options: [Option], rules: [Rule]) -> List<Exclusion> {
   claim succeeds == every rule in rules { is_valid_rule(options, rule) }
   claim if succeeds {
     every combination: Combination {
-      if is_complete(options, combination) {
+      if is_combination_of(options, combination) {
         is_excluded(combination, result) == any rule in rules { breaks(options, combination, rule) }
       }
     }

@@ -13,7 +13,7 @@ import ./json_report
 import ./media
 import ./plan { Plan, is_plan_for, plan_shoot, products_to_plan }
 import ./product { Product }
-import ./rules { is_report_on }
+import ./promises { is_report_on }
 import ./services
 import ./shooting { Shot, shooting_list }
 import ./showroom { Description, Sample, are_described, find_samples }

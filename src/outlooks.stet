@@ -4,7 +4,9 @@
 part outlooks_specs
 
 import bitset { BitSet }
-import ./product { Combination, Exclusion, Option, Product, is_complete, is_sold, meets, meets_all }
+import ./product {
+  Combination, Exclusion, Option, Product, is_combination_of, is_sold, meets, meets_all,
+}
 
 // `open` has the numbers of the later values that aren't ruled out yet. `watched` has the positions
 // of the exclusions that are met so far, and that still depend on two options or more.
@@ -75,7 +77,7 @@ fn Rulebook.effect_of(self, at: Size, from: Size) -> Effect {
   require at < @product.exclusions.size
   claim any condition in @product.exclusions[at].conditions { condition.option >= from }
   claim every combination: Combination {
-    if is_complete(@product, combination) {
+    if is_combination_of(@product, combination) {
       @rules_out(result, combination, from)
         == meets_rest(combination, @product.exclusions[at], from)
     }
@@ -98,7 +100,7 @@ fn Rulebook.effect_of(self, at: Size, from: Size) -> Effect {
 // For each of the option's values, the effect of those of these exclusions that it meets.
 fn Rulebook.effects_by_value(self, positions: [Size], option: Size) -> Map<Size, Effect> {
   claim every combination: Combination {
-    if is_complete(@product, combination) {
+    if is_combination_of(@product, combination) {
       @rules_out_by(result, combination, option) == @meets_any(combination, positions, option)
     }
   }
@@ -106,7 +108,7 @@ fn Rulebook.effects_by_value(self, positions: [Size], option: Size) -> Map<Size,
   var effects = Map<Size, Effect>()
   for done, at in positions {
     invariant every combination: Combination {
-      if is_complete(@product, combination) {
+      if is_combination_of(@product, combination) {
         @rules_out_by(effects, combination, option)
           == @meets_any(combination, positions[..done], option)
       }
@@ -117,7 +119,7 @@ fn Rulebook.effects_by_value(self, positions: [Size], option: Size) -> Map<Size,
     spec before = effects
     for turn, value in values {
       invariant every combination: Combination {
-        if is_complete(@product, combination) {
+        if is_combination_of(@product, combination) {
           @rules_out_by(effects, combination, option)
             == (@rules_out_by(before, combination, option)
               or values[..turn].has(combination[option])
@@ -135,7 +137,9 @@ fn Rulebook.effects_by_value(self, positions: [Size], option: Size) -> Map<Size,
 // Some option from `from` on has no value left.
 fn Rulebook.is_dead_end(self, outlook: Outlook, from: Size) -> Bool {
   claim every combination: Combination {
-    if result and is_complete(@product, combination) { not @allows(outlook, combination, from) }
+    if result and is_combination_of(@product, combination) {
+      not @allows(outlook, combination, from)
+    }
   }
 
   for option in from..@bases.size {
@@ -150,7 +154,7 @@ fn Rulebook.is_dead_end(self, outlook: Outlook, from: Size) -> Bool {
 pub fn Rulebook.first_outlook(self) -> Outlook {
   proved require every exclusion in @product.exclusions { exclusion.conditions.size > 0 }
   claim every combination: Combination {
-    if is_complete(@product, combination) {
+    if is_combination_of(@product, combination) {
       @passes(result, combination, 0) == is_sold(@product, combination)
     }
   }
@@ -159,7 +163,7 @@ pub fn Rulebook.first_outlook(self) -> Outlook {
   var outlook = Outlook { open: BitSet.new().complement(count), watched: [] }
   for at, exclusion in @product.exclusions {
     invariant every combination: Combination {
-      if is_complete(@product, combination) {
+      if is_combination_of(@product, combination) {
         @allows(outlook, combination, 0) == every earlier in @product.exclusions[..at] {
           is_waiting(earlier, 0) or not meets_all(combination, earlier.conditions)
         }
@@ -212,7 +216,7 @@ fn Rulebook.moves_from(
   claim after.list.size >= old after.list.size
     and every at, known in old after.list { identical(after.list[at], known) }
   claim every combination: Combination {
-    if is_complete(@product, combination) {
+    if is_combination_of(@product, combination) {
       @has_move_for(result, after.list, combination, option)
         == (@allows(outlook, combination, option) and not @rules_out_by(begun, combination, option))
     }
@@ -231,7 +235,7 @@ fn Rulebook.moves_from(
   kept.open.retain_all(outlook.open)
 
   prove every combination: Combination {
-    if is_complete(@product, combination) {
+    if is_combination_of(@product, combination) {
       @allows(outlook, combination, option)
         == (outlook.open.has(base + combination[option])
           and @allows(kept, combination, option + 1)
@@ -244,7 +248,7 @@ fn Rulebook.moves_from(
     invariant are_moves(moves, @product.options[option], after.list)
       and every move in moves { move.value < value }
     invariant every combination: Combination {
-      if is_complete(@product, combination) {
+      if is_combination_of(@product, combination) {
         @has_move_for(moves, after.list, combination, option)
           == (combination[option] < value
             and @allows(outlook, combination, option)
@@ -258,7 +262,7 @@ fn Rulebook.moves_from(
     if met.get(value) is some(effect) { next.apply(effect) }
     if begun.get(value) is some(effect) { next.apply(effect) }
     prove every combination: Combination {
-      if is_complete(@product, combination) and combination[option] == value {
+      if is_combination_of(@product, combination) and combination[option] == value {
         @allows(next, combination, option + 1)
           == (@allows(outlook, combination, option)
             and not @rules_out_by(begun, combination, option))
@@ -300,7 +304,7 @@ pub fn Rulebook.step(self, outlooks: [Outlook], option: Size) -> Step {
   for done, outlook in outlooks {
     invariant moves.size == done and every at, each in moves {
       are_moves(each, @product.options[option], after.list) and every combination: Combination {
-        if is_complete(@product, combination) {
+        if is_combination_of(@product, combination) {
           @has_move_for(each, after.list, combination, option)
             == (@allows(outlooks[at], combination, option)
               and not @rules_out_by(begun, combination, option))

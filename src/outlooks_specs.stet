@@ -96,7 +96,7 @@ pub spec fn Rulebook.is_step(self, step: Step, outlooks: [Outlook], option: Size
     and step.moves.size == outlooks.size
     and every at, moves in step.moves {
       are_moves(moves, @product.options[option], step.outlooks) and every combination: Combination {
-        if is_complete(@product, combination) {
+        if is_combination_of(@product, combination) {
           @passes(outlooks[at], combination, option) == any move in moves {
             move.value == combination[option]
               and @passes(step.outlooks[move.next], combination, option + 1)

@@ -64,7 +64,8 @@ pub spec fn is_excluded(choices: [Size], exclusions: [Exclusion]) -> Bool {
   any exclusion in exclusions { meets_all(choices, exclusion.conditions) }
 }
 
-pub spec fn is_complete(product: Product, combination: [Size]) -> Bool {
+// It has one of the values of each option, whether or not that's sold.
+pub spec fn is_combination_of(product: Product, combination: [Size]) -> Bool {
   combination.size == product.options.size and is_offered(product, combination)
 }
 
@@ -130,7 +131,7 @@ spec fn Starts.cover(self, rules: Rulebook, outlooks: [Outlook], count: Size) ->
     and (every at in @outlooks { at < outlooks.size })
     and (every start in @choices { start.size == count and is_offered(rules.product, start) })
     and every combination: Combination {
-      if is_complete(rules.product, combination) {
+      if is_combination_of(rules.product, combination) {
         is_sold(rules.product, combination) == any at, start in @choices {
           start == combination[..count]
             and rules.passes(outlooks[@outlooks[at]], combination, count)

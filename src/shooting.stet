@@ -103,7 +103,7 @@ pub fn shooting_list(galleries: [Gallery]) -> List<Shot> {
   for at in 0..galleries.size {
     invariant every shot in shots { shot.gallery < at and is_needed(galleries, shot) }
 
-    // Each gallery adds shots of its own, so none is repeated, and earlier ones stay complete.
+    // Each gallery adds shots of its own, so none is repeated, and earlier ones keep theirs.
     invariant has_no_repeats(shots) and every earlier in 0..at {
       every look, _ in galleries[earlier].looks.groups {
         if galleries[earlier].has_gaps_in(look) { is_proposed(shots, earlier, look) }
