@@ -10,9 +10,9 @@ import ./showroom { Sample }
 
 pub data Picture { look: Look, gaps: Int }
 
-// `gallery` is a position in the list of galleries. `completes` counts the combinations that get
-// their last missing picture from this build.
-pub data Build {
+// A build or a showroom sample, and the pictures to take on it. `gallery` is a position in the list
+// of galleries. `completes` counts the combinations that get their last missing picture from it.
+pub data Piece {
   gallery: Size,
   combination: Combination,
   pictures: List<Picture>,
@@ -21,10 +21,10 @@ pub data Build {
 }
 
 // A sample that takes some pictures. `turn` is its position among all the samples that were given.
-pub data UsedSample { turn: Size, piece: Build }
+pub data UsedSample { turn: Size, piece: Piece }
 
 // `complete_now` counts the combinations that lack no picture, before any is taken.
-pub data ProductPlan { samples: List<UsedSample>, builds: List<Build>, complete_now: Int }
+pub data ProductPlan { samples: List<UsedSample>, builds: List<Piece>, complete_now: Int }
 
 // ## What the samples and the builds have to be
 
@@ -33,7 +33,7 @@ pub spec fn gaps_of(gallery: Gallery, look: Look) -> Int {
 }
 
 // It's sold, and has what each of its pictures shows. Those are all missing, and all different.
-pub spec fn is_sound(galleries: [Gallery], piece: Build) -> Bool {
+pub spec fn is_sound(galleries: [Gallery], piece: Piece) -> Bool {
   gallery = galleries.get(piece.gallery) else return false
   is_sold(gallery.product, piece.combination)
     and piece.gaps == piece.pictures.sum(picture => picture.gaps)
@@ -45,15 +45,15 @@ pub spec fn is_sound(galleries: [Gallery], piece: Build) -> Bool {
     }
 }
 
-pub spec fn takes(piece: Build, at: Int, look: Look) -> Bool {
+pub spec fn takes(piece: Piece, at: Int, look: Look) -> Bool {
   piece.gallery == at and any picture in piece.pictures { picture.look == look }
 }
 
-pub spec fn is_taken(builds: [Build], at: Int, look: Look) -> Bool {
+pub spec fn is_taken(builds: [Piece], at: Int, look: Look) -> Bool {
   any piece in builds { takes(piece, at, look) }
 }
 
-pub spec fn takes_nothing_twice(builds: [Build]) -> Bool {
+pub spec fn takes_nothing_twice(builds: [Piece]) -> Bool {
   every at: Size {
     every look: Look { builds.count(piece => takes(piece, at, look)) <= 1 }
   }
@@ -84,7 +84,7 @@ pub spec fn is_sound_sample(galleries: [Gallery], showroom: [Sample], used: Used
 }
 
 // It fills a gap, and no sample could give any of its pictures.
-pub spec fn is_sound_build(galleries: [Gallery], showroom: [Sample], piece: Build) -> Bool {
+pub spec fn is_sound_build(galleries: [Gallery], showroom: [Sample], piece: Piece) -> Bool {
   gallery = galleries.get(piece.gallery) else return false
   is_sound(galleries, piece) and piece.gaps > 0 and every picture in piece.pictures {
     not is_in_showroom(showroom, gallery.product, picture.look)
@@ -117,7 +117,7 @@ pub spec fn gain(
   gallery: Gallery,
   at: Int,
   showroom: [Sample],
-  earlier: [Build],
+  earlier: [Piece],
   combination: [Size],
 ) -> Int {
   gallery.looks.groups.keys().sum(look => {
@@ -135,7 +135,7 @@ pub spec fn gains_at_most(
   gallery: Gallery,
   at: Int,
   showroom: [Sample],
-  earlier: [Build],
+  earlier: [Piece],
   gaps: Int,
 ) -> Bool {
   every combination: Combination {
@@ -145,7 +145,7 @@ pub spec fn gains_at_most(
   }
 }
 
-pub spec fn takes_all(gallery: Gallery, at: Int, showroom: [Sample], builds: [Build]) -> Bool {
+pub spec fn takes_all(gallery: Gallery, at: Int, showroom: [Sample], builds: [Piece]) -> Bool {
   every look: Look {
     if needs_build(gallery, showroom, look) { is_taken(builds, at, look) }
   }
@@ -156,7 +156,7 @@ pub spec fn is_greedy(
   gallery: Gallery,
   at: Int,
   showroom: [Sample],
-  builds: [Build],
+  builds: [Piece],
   budget: Size?,
 ) -> Bool {
   (every turn, piece in builds {
@@ -222,13 +222,13 @@ fn gains_from(wanted: Wanted, sold_count: Size) -> Gains {
 }
 
 // Takes every wanted picture that the combination can give.
-fn build(
+fn photograph(
   galleries: [Gallery],
   at: Size,
   combination: Combination,
   edit wanted: Wanted,
   edit gains: Gains,
-) -> Build {
+) -> Piece {
   proved require at < galleries.size and is_sold(galleries[at].product, combination)
   proved require every look, lacking in wanted {
     is_missing(galleries[at], look) and lacking.size == gaps_of(galleries[at], look)
@@ -287,7 +287,7 @@ fn build(
   }
 
   pictures.sort_by(picture => -picture.gaps)
-  Build {
+  Piece {
     gallery: at,
     combination,
     gaps: pictures.sum(picture => picture.gaps),
@@ -330,7 +330,7 @@ fn use_samples(
     }
 
     if sample.product != subject.id or not subject.sells(sample.combination) { continue }
-    piece = build(galleries, at, sample.combination, edit wanted, edit gains)
+    piece = photograph(galleries, at, sample.combination, edit wanted, edit gains)
     if not piece.pictures.is_empty() { used.push(UsedSample { turn, piece }) }
   }
 
@@ -363,7 +363,7 @@ pub fn plan_product(
   complete_now = gains.amounts.count(amount => amount == 0)
   samples = use_samples(galleries, at, showroom, edit wanted, edit gains)
 
-  var builds = List<Build>()
+  var builds = List<Piece>()
   while builds.size != budget {
     invariant is_index(galleries[at], sold, wanted)
       and is_what_is_left(galleries[at], at, showroom, builds, wanted)
@@ -375,7 +375,7 @@ pub fn plan_product(
     best = gains.best() else break
     proof gains_are_true(galleries[at], at, showroom, sold, builds, wanted, gains.amounts)
     prove gains_at_most(galleries[at], at, showroom, builds, gains.amounts[best])
-    builds.push(build(galleries, at, sold[best], edit wanted, edit gains))
+    builds.push(photograph(galleries, at, sold[best], edit wanted, edit gains))
   }
 
   proof no_gain_means_none_wanted(galleries[at], sold, wanted, gains.amounts)

@@ -3,7 +3,7 @@ import ./product { Product }
 import ./fixtures { close_up, exclusion, front, sofa }
 
 // The combination, and the view and the gaps of each picture.
-fn summary(chosen: Build) -> (Combination, List<(Size, Int)>) {
+fn summary(chosen: Piece) -> (Combination, List<(Size, Int)>) {
   (chosen.combination, chosen.pictures.map(picture => (picture.look.view, picture.gaps)))
 }
 

@@ -28,7 +28,7 @@ spec fn is_what_is_left(
   gallery: Gallery,
   at: Int,
   showroom: [Sample],
-  builds: [Build],
+  builds: [Piece],
   wanted: Wanted,
 ) -> Bool {
   every look: Look {
@@ -80,7 +80,7 @@ proof fn worth_is_gain(
   gallery: Gallery,
   at: Int,
   showroom: [Sample],
-  builds: [Build],
+  builds: [Piece],
   wanted: Wanted,
   combination: [Size],
 ) {
@@ -101,7 +101,7 @@ proof fn gains_are_true(
   at: Int,
   showroom: [Sample],
   sold: [Combination],
-  builds: [Build],
+  builds: [Piece],
   wanted: Wanted,
   amounts: [Int],
 ) {

@@ -1,6 +1,6 @@
 // The report and the plan for a storefront or another program to read.
 import json { Json }
-import ./builds { Build }
+import ./builds { Piece }
 import ./gallery { Assignment, Gallery, Rejection }
 import ./images { is_misleading }
 import ./plan { Plan }
@@ -27,7 +27,7 @@ data ShotEntry is Json {
   gaps: Int,
 }
 
-data BuildEntry is Json {
+data PieceEntry is Json {
   product: Text,
   revision: Text,
   options: Map<Text, Text>,
@@ -85,14 +85,14 @@ fn shot_entry(shot: Shot, galleries: [Gallery]) -> ShotEntry {
   }
 }
 
-fn build_entry(build: Build, galleries: [Gallery]) -> BuildEntry {
-  subject = galleries[build.gallery].product
-  BuildEntry {
+fn piece_entry(piece: Piece, galleries: [Gallery]) -> PieceEntry {
+  subject = galleries[piece.gallery].product
+  PieceEntry {
     product: subject.id,
     revision: subject.revision,
-    options: Map.of_pairs(subject.choices(build.combination)),
-    gaps: build.gaps,
-    pictures: build.pictures.map(picture => NewPictureEntry {
+    options: Map.of_pairs(subject.choices(piece.combination)),
+    gaps: piece.gaps,
+    pictures: piece.pictures.map(picture => NewPictureEntry {
       view: subject.views[picture.look.view].name,
       shows: Map.of_pairs(picture.look.choices(subject)),
       gaps: picture.gaps,
@@ -135,10 +135,10 @@ pub fn write_plan<E>(
 ) {
   add("\{")
   if lists_samples {
-    write_list("samples", planned.samples, used => build_entry(used.piece, galleries), add)
+    write_list("samples", planned.samples, used => piece_entry(used.piece, galleries), add)
     add(",")
   }
 
-  write_list("builds", planned.builds, build => build_entry(build, galleries), add)
+  write_list("builds", planned.builds, build => piece_entry(build, galleries), add)
   add(",\"left\":{json.encode(planned.left)},\"complete\":{json.encode(planned.complete)}\}\n")
 }

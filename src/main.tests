@@ -8,7 +8,7 @@ import server/scenarios {
 import ./catalog { Entry, ViewEntry }
 import ./images { Image, Tags }
 import ./model { expected_text }
-import ./plan_model { Build, ModelPlan, expected_plan, random_showroom }
+import ./plan_model { Piece, ModelPlan, expected_plan, random_showroom }
 import ./product { Option }
 import ./random_shops { Shop, random_shop, with_unset_tags }
 
@@ -1206,7 +1206,7 @@ test "a launch gets the plan of a shop that only has those products" (seed: u64,
 }
 
 // Adds the pieces' pictures to the library.
-fn shoot(pieces: [Build], edit shop: Shop) {
+fn shoot(pieces: [Piece], edit shop: Shop) {
   for piece in pieces {
     for picture in piece.pictures {
       tags = Tags {

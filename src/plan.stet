@@ -4,7 +4,7 @@ part plan_lemmas
 
 import json { Json }
 import ./builds {
-  Build, UsedSample, gain, gains_at_most, is_greedy, is_sound_build, is_sound_sample, is_taken,
+  Piece, UsedSample, gain, gains_at_most, is_greedy, is_sound_build, is_sound_sample, is_taken,
   plan_product, takes, takes_all, takes_nothing_twice, times_taken, uses_showroom,
 }
 import ./gallery { Gallery, is_missing }
@@ -18,7 +18,7 @@ pub data Tally is Json { pictures: Int, gaps: Int }
 // How many of the sold combinations have a picture in every required view.
 pub data Complete is Json { now: Int, after: Int, of: Int }
 
-pub data Plan { samples: List<UsedSample>, builds: List<Build>, left: Tally, complete: Complete }
+pub data Plan { samples: List<UsedSample>, builds: List<Piece>, left: Tally, complete: Complete }
 
 pub data UnknownProducts { ids: List<Text> }
 
@@ -39,7 +39,7 @@ pub fn products_to_plan(products: [Product], ids: [Text]) -> List<Product> {
   products.filter(product => ids.is_empty() or named.has(product.id))
 }
 
-pub fn taken_on(samples: [UsedSample], builds: [Build]) -> Tally {
+pub fn taken_on(samples: [UsedSample], builds: [Piece]) -> Tally {
   Tally {
     pictures: samples.sum(used => used.piece.pictures.size)
       + builds.sum(build => build.pictures.size),
@@ -55,7 +55,7 @@ fn left_after(taken: Tally, galleries: [Gallery]) -> Tally {
 }
 
 // At its turn, no build of any product would have filled more gaps.
-pub spec fn has_best_first(galleries: [Gallery], showroom: [Sample], builds: [Build]) -> Bool {
+pub spec fn has_best_first(galleries: [Gallery], showroom: [Sample], builds: [Piece]) -> Bool {
   every turn, build in builds {
     every at, gallery in galleries {
       gains_at_most(gallery, at, showroom, builds[..turn], build.gaps)
@@ -121,7 +121,7 @@ pub proof fn each_picture_is_taken_once(
 pub fn plan_shoot(galleries: [Gallery], showroom: [Sample], budget: Size?) -> Plan {
   claim is_plan_for(result, galleries, showroom, budget)
 
-  var samples = List<UsedSample>(), builds = List<Build>(), now = 0
+  var samples = List<UsedSample>(), builds = List<Piece>(), now = 0
   for at in 0..galleries.size {
     invariant every used in samples {
       used.piece.gallery < at and is_sound_sample(galleries, showroom, used)

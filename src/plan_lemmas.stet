@@ -1,11 +1,11 @@
 // Steps in the proofs of plan.stet.
 part of plan
 
-spec fn builds_of(builds: [Build], at: Int) -> [Build] {
+spec fn builds_of(builds: [Piece], at: Int) -> [Piece] {
   builds.filter(build => build.gallery == at)
 }
 
-proof fn one_more_product(builds: [Build], more: [Build], at: Size) {
+proof fn one_more_product(builds: [Piece], more: [Piece], at: Size) {
   require every build in builds { build.gallery < at }
   require every build in more { build.gallery == at }
   require takes_nothing_twice(builds), takes_nothing_twice(more)
@@ -16,7 +16,7 @@ proof fn one_more_product(builds: [Build], more: [Build], at: Size) {
   }
 }
 
-spec fn is_ranked(builds: [Build]) -> Bool {
+spec fn is_ranked(builds: [Piece]) -> Bool {
   every later in 0..builds.size {
     every earlier in 0..later { builds[earlier].gaps >= builds[later].gaps }
   }
@@ -26,8 +26,8 @@ proof fn gains_only_fall(
   gallery: Gallery,
   at: Int,
   showroom: [Sample],
-  few: [Build],
-  more: [Build],
+  few: [Piece],
+  more: [Piece],
   gaps: Int,
 ) {
   require every build in few {
@@ -44,8 +44,8 @@ proof fn no_product_does_better(
   gallery: Gallery,
   at: Int,
   showroom: [Sample],
-  unsorted: [Build],
-  ranked: [Build],
+  unsorted: [Piece],
+  ranked: [Piece],
   budget: Size?,
   turn: Int,
 ) {
@@ -77,9 +77,9 @@ proof fn no_product_does_better(
 proof fn ranking_is_greedy(
   galleries: [Gallery],
   showroom: [Sample],
-  unsorted: [Build],
-  ranked: [Build],
-  kept: [Build],
+  unsorted: [Piece],
+  ranked: [Piece],
+  kept: [Piece],
   budget: Size?,
 ) {
   require is_permutation(ranked, unsorted),

@@ -8,13 +8,13 @@ import ./model { Choices, Shot, caption, counted, expected_report, sold }
 import ./random_shops { Shop, random_shop }
 
 pub data ModelPlan is Json {
-  samples: List<Build>?,
-  builds: List<Build>,
+  samples: List<Piece>?,
+  builds: List<Piece>,
   left: Left,
   complete: Complete,
 }
 
-pub data Build {
+pub data Piece {
   product: Text,
   revision: Text,
   options: Choices,
@@ -26,63 +26,64 @@ pub data Picture { view: Text, shows: Choices, gaps: Int }
 pub data Left { pictures: Int, gaps: Int }
 pub data Complete { now: Int, after: Int, of: Int }
 
-pub data Piece { product: Text, revision: Text, options: Choices }
+// A combination of a product, which may be built or stand in the showroom.
+pub data Candidate { product: Text, revision: Text, options: Choices }
 
-pub fn Piece.as_option(self) -> Text {
+pub fn Candidate.as_option(self) -> Text {
   "--sample {@product}:{@options.map((name, value) => "{name}={value}").sorted().join(",")}"
 }
 
-fn pieces_of(entry: Entry) -> List<Piece> {
-  sold(entry).map(options => Piece { product: entry.id, revision: entry.revision, options })
+fn candidates_of(entry: Entry) -> List<Candidate> {
+  sold(entry).map(options => Candidate { product: entry.id, revision: entry.revision, options })
 }
 
-// Up to six pieces of any of the products. They may be repeated, and needn't be sold.
-pub fn random_showroom(shop: Shop, seed: u64) -> List<Piece> {
-  var rng = random.new(seed), showroom = List<Piece>()
+// Up to six samples of any of the products. They may be repeated, and needn't be sold.
+pub fn random_showroom(shop: Shop, seed: u64) -> List<Candidate> {
+  var rng = random.new(seed), showroom = List<Candidate>()
   for _ in 0..=rng.below(6) {
     entry = rng.choice(shop.entries) else continue
-    offered = pieces_of(Entry { ..entry, rules: [] })
-    if rng.choice(offered) is some(piece) { showroom.push(piece) }
+    offered = candidates_of(Entry { ..entry, rules: [] })
+    if rng.choice(offered) is some(candidate) { showroom.push(candidate) }
   }
 
   showroom
 }
 
-fn Piece.gives(self, shot: Shot) -> Bool {
+fn Candidate.gives(self, shot: Shot) -> Bool {
   shot.product == @product and shot.shows.all((name, value) => @options[name] == value)
 }
 
-fn Piece.build(self, left: [Shot]) -> Build {
+fn Candidate.photographed(self, left: [Shot]) -> Piece {
   // The shooting list already has the most gaps first, and ties in the order of views.
   pictures = left
     .filter(shot => @gives(shot))
     .map(shot => Picture { view: shot.view, shows: shot.shows, gaps: shot.gaps })
   gaps = pictures.sum(picture => picture.gaps)
-  Build { product: @product, revision: @revision, options: @options, gaps, pictures }
+  Piece { product: @product, revision: @revision, options: @options, gaps, pictures }
 }
 
-fn complete_count(pieces: [Piece], left: [Shot]) -> Int {
-  pieces.count(piece => not left.any(shot => piece.gives(shot)))
+fn complete_count(candidates: [Candidate], left: [Shot]) -> Int {
+  candidates.count(candidate => not left.any(shot => candidate.gives(shot)))
 }
 
-pub fn expected_plan(shop: Shop, budget: Int?, showroom: [Piece] = []) -> ModelPlan {
-  pieces = shop.entries.flat_map(pieces_of)
-  var left = expected_report(shop).shooting_list, samples = List<Build>(), builds = List<Build>()
-  now = complete_count(pieces, left)
-  for piece in showroom {
-    if pieces.has(piece) and left.any(shot => piece.gives(shot)) {
-      samples.push(piece.build(left))
-      left.retain(shot => not piece.gives(shot))
+pub fn expected_plan(shop: Shop, budget: Int?, showroom: [Candidate] = []) -> ModelPlan {
+  candidates = shop.entries.flat_map(candidates_of)
+  var left = expected_report(shop).shooting_list, samples = List<Piece>(), builds = List<Piece>()
+  now = complete_count(candidates, left)
+  for candidate in showroom {
+    if candidates.has(candidate) and left.any(shot => candidate.gives(shot)) {
+      samples.push(candidate.photographed(left))
+      left.retain(shot => not candidate.gives(shot))
     }
   }
 
   while not left.is_empty() and builds.size != budget {
-    var best = pieces[0]
-    for piece in pieces {
-      if piece.build(left).gaps > best.build(left).gaps { best = piece }
+    var best = candidates[0]
+    for candidate in candidates {
+      if candidate.photographed(left).gaps > best.photographed(left).gaps { best = candidate }
     }
 
-    builds.push(best.build(left))
+    builds.push(best.photographed(left))
     left.retain(shot => not best.gives(shot))
   }
 
@@ -90,23 +91,23 @@ pub fn expected_plan(shop: Shop, budget: Int?, showroom: [Piece] = []) -> ModelP
     samples: if showroom.is_empty() { none } else { samples },
     builds,
     left: Left { pictures: left.size, gaps: left.sum(shot => shot.gaps) },
-    complete: Complete { now, after: complete_count(pieces, left), of: pieces.size },
+    complete: Complete { now, after: complete_count(candidates, left), of: candidates.size },
   }
 }
 
 pub fn ModelPlan.as_text(self) -> Text {
   samples = @samples else []
   pieces = samples + @builds
-  pictures = pieces.flat_map(build => build.pictures)
+  pictures = pieces.flat_map(piece => piece.pictures)
   var text = "Plan: "
   if @samples is not none { text.add("{counted(samples.size, "sample")} and ") }
   text.add("{counted(@builds.size, "build")} for {counted(pictures.size, "picture")} ")
   text.add("to fill {counted(pictures.sum(picture => picture.gaps), "gap")}\n")
-  for at, build in pieces {
+  for at, piece in pieces {
     label = if at < samples.size { "Sample:" } else { "{at - samples.size + 1}." }
-    piece = caption("{build.product} revision {build.revision}", build.options)
-    text.add("  {label} {piece}: {counted(build.gaps, "gap")}\n")
-    for picture in build.pictures {
+    name = caption("{piece.product} revision {piece.revision}", piece.options)
+    text.add("  {label} {name}: {counted(piece.gaps, "gap")}\n")
+    for picture in piece.pictures {
       text.add("       {caption(picture.view, picture.shows)}: {counted(picture.gaps, "gap")}\n")
     }
   }
@@ -131,7 +132,7 @@ test "the random showrooms mix products, and have samples that aren't sold or ar
     shop = random_shop(u64(seed))
     showroom = random_showroom(shop, u64(seed))
     used = expected_plan(shop, 0, showroom).samples else continue
-    sold_count = showroom.count(piece => shop.entries.flat_map(pieces_of).has(piece))
+    sold_count = showroom.count(candidate => shop.entries.flat_map(candidates_of).has(candidate))
     if used.any(sample => sample.product != used[0].product) { mixed += 1 }
     if sold_count < showroom.size { unsold += 1 }
     if used.size < sold_count { unneeded += 1 }

@@ -1,6 +1,6 @@
 // The report and the plan for people to read. Each is passed on a line at a time, since it can be
 // very long.
-import ./builds { Build }
+import ./builds { Piece }
 import ./gallery { Assignment, Gallery, Rejection }
 import ./images { is_misleading }
 import ./looks { Look }
@@ -75,11 +75,11 @@ pub fn write<E>(assignment: Assignment, shots: [Shot], line: fn(Str) fails E) {
   write_shots(assignment.galleries, shots, line)
 }
 
-fn write_build<E>(galleries: [Gallery], label: Str, build: Build, line: fn(Str) fails E) {
-  subject = galleries[build.gallery].product
-  piece = with_choices(title(subject), subject.choices(build.combination))
-  line("  {label} {piece}: {gaps(build.gaps)}")
-  for picture in build.pictures {
+fn write_piece<E>(galleries: [Gallery], label: Str, piece: Piece, line: fn(Str) fails E) {
+  subject = galleries[piece.gallery].product
+  name = with_choices(title(subject), subject.choices(piece.combination))
+  line("  {label} {name}: {gaps(piece.gaps)}")
+  for picture in piece.pictures {
     line("       {caption(subject, picture.look)}: {gaps(picture.gaps)}")
   }
 }
@@ -94,8 +94,8 @@ pub fn write_plan<E>(
   build_count = planned.builds.size.with_noun("build", "builds")
   pieces = if lists_samples { "{sample_count} and {build_count}" } else { build_count }
   line("Plan: {pieces} for {pictures_to_fill(taken_on(planned.samples, planned.builds))}")
-  for used in planned.samples { write_build(galleries, "Sample:", used.piece, line) }
-  for at, build in planned.builds { write_build(galleries, "{at + 1}.", build, line) }
+  for used in planned.samples { write_piece(galleries, "Sample:", used.piece, line) }
+  for at, build in planned.builds { write_piece(galleries, "{at + 1}.", build, line) }
 
   line("Left: {pictures_to_fill(planned.left)}")
   complete = planned.complete
