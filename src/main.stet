@@ -163,7 +163,7 @@ fn run(options: Options) {
   }
 }
 
-fn main() -> u8 {
+pub fn main() -> u8 {
   options = cli.read<Options>("missing-photos") catch e { return cli.report(e) }
   run(options) catch failure {
     return io.report(

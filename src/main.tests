@@ -1,145 +1,21 @@
 // These tests run the real main against fakes of the two services.
 import gzip
 import json
-import random
 import server/scenarios {
   CommandResult, FakeResponse, PeerRequest, Peers, peer_address, run_command, set_peer,
 }
-import ./catalog { Entry, ViewEntry }
+import ./end_to_end/fake_services {
+  Services, cursor_prefix, demo_images, demo_plan, demo_products, demo_report, demo_services,
+  expect_all_or_nothing, items_of, page_size, paged_shop, start_of, with_services,
+}
 import ./images { Image, Tags }
 import ./model { expected_text }
-import ./plan_model { Piece, ModelPlan, expected_plan, random_showroom }
-import ./product { Option }
-import ./random_shops { Shop, random_shop, with_unset_tags }
+import ./plan_model { ModelPlan, Piece, expected_plan, random_showroom }
+import ./random_shops { Shop, random_shop }
 
 with scenarios
 
-// ## The fake services
-
-// Each list has its items' JSON.
-shared type Services {
-  products: List<Text>,
-  images: List<Text>,
-  mishaps: List<Mishap> = [],
-  calls: List<PeerRequest> = [],
-  needs_tokens: Bool = true,
-}
-
-// A response that a service gives once, in place of a page. Pages count from 0.
-data Mishap { peer: Text, page: Int, response: FakeResponse }
-
-const page_size = 4
-
-// This has characters that the program has to escape.
-const cursor_prefix = "a+b/c&from="
-
-fn start_of(request: PeerRequest) -> Int {
-  cursor = request.query.get("cursor") else return 0
-  cursor.strip_prefix(cursor_prefix)?.to_int() else panic("the cursor was changed to {cursor}")
-}
-
-fn page_of(items: [Text], start: Int) -> FakeResponse {
-  end = min(start + page_size, items.size)
-  next = if end < items.size { json.quote("{cursor_prefix}{end}") } else { "null" }
-  FakeResponse { body: "\{\"items\": [{items[start..end].join(",")}], \"next\": {next}\}" }
-}
-
-Services is Peers {
-  fn respond(edit self, request: PeerRequest) -> FakeResponse {
-    @calls.push(request)
-
-    // Each service gets its own token, and never the other's.
-    token: Text? = if @needs_tokens { "Bearer {request.peer}-token" } else { none }
-    expect request.header("authorization") == token
-    start = start_of(request)
-    page = start / page_size
-    if @mishaps.find_where(each => each.peer == request.peer and each.page == page) is some(at) {
-      return @mishaps.remove(at).response
-    }
-
-    match request.route {
-      ["GET", "products"] if request.peer == "catalog" => page_of(@products, start)
-      ["GET", "images"] if request.peer == "media" => page_of(@images, start)
-      else => FakeResponse { status: 404 }
-    }
-  }
-}
-
-fn Services.stock(edit self, take products: List<Text>, take images: List<Text>) {
-  @products = products
-  @images = images
-}
-
-// `spelling` chooses how each missing tag is written.
-fn Services.stock_shop(edit self, shop: Shop, spelling: u64 = 0) {
-  var rng = random.new(spelling)
-  @stock(
-    shop.entries.map(entry => json.encode(entry)),
-    shop.library.map(image => with_unset_tags(image, edit rng)),
-  )
-}
-
-fn Services.spoil(edit self, peer: Str, page: Int, response: FakeResponse, times: Int) {
-  for _ in 0..times { @mishaps.push(Mishap { peer, page, response }) }
-}
-
-fn Services.tries_of(self, peer: Str, page: Int) -> Int {
-  @calls.count(call => call.peer == peer and start_of(call) == page * page_size)
-}
-
-fn Services.drop_tokens(edit self) { @needs_tokens = false }
-
-// Each service has three pages of this, and the report would change if any item were left out.
-fn paged_shop() -> Shop {
-  ids = List.filled_by(2 * page_size + 1, at => "stool-{at}")
-  entries = ids.map(id => Entry {
-    id,
-    revision: "A",
-    options: [Option { name: "seat", values: ["red", "tan"] }],
-    rules: [],
-    views: [ViewEntry { name: "top", shows: ["seat"] }],
-  })
-
-  library = ids.map(id => {
-    tags = Tags {
-      product: id,
-      revision: "A",
-      view: "top",
-      options: Map.of_pairs([("seat", "red")]),
-    }
-
-    Image { id: "red-{id}", url: "{id}.jpg", tags }
-  })
-
-  Shop { entries, library }
-}
-
-const demo_products: [u8] = embed "../demo/products"
-const demo_images: [u8] = embed "../demo/images"
-
-fn items_of(page: [u8]) -> List<Text> {
-  {
-    json.parse(page).at("items").items().map(item => item.json())
-  } catch e {
-    panic("{e}")
-  }
-}
-
-with Peers = Services { products: items_of(demo_products), images: items_of(demo_images) }
-
-fn with_services(scene: fn()) {
-  variables: [Str] = [
-    "CATALOG_URL={peer_address("catalog")}",
-    "CATALOG_TOKEN=catalog-token",
-    "MEDIA_URL={peer_address("media")}",
-    "MEDIA_TOKEN=media-token",
-  ]
-  scenarios.run(main, autostart: false, settings: variables, scene)
-}
-
-// ## Tests
-
-const demo_report: Str = embed "../demo/report.txt"
+with Peers = demo_services()
 
 test "the demo's report" {
   with_services(() => {
@@ -269,19 +145,6 @@ test "a catalog without its rules isn't taken to sell everything" {
     outcome = run_command("")
     expect outcome.exit_code == 1 and outcome.stdout == "" and outcome.stderr.contains("rules")
   })
-}
-
-fn expect_all_or_nothing(report: Str, options: Str = "") {
-  outcome = simulate(() => run_command(options))
-  match outcome.exit_code {
-    0 => { expect outcome.stdout == report }
-    // The simulation also fails standard output, which may have taken some of the report by then.
-    3 => {
-      expect report.starts_with(outcome.stdout) and outcome.stderr.contains("incomplete")
-    }
-    137 | 143 => { expect report.starts_with(outcome.stdout) }  // Its SIGKILL or SIGTERM.
-    else => { expect outcome.exit_code == 1 and outcome.stdout == "" }
-  }
 }
 
 test "whatever fails, there's never a report on part of the data" {
@@ -739,8 +602,6 @@ test "a service that needs no token is sent none" {
 }
 
 // ## The plan
-
-const demo_plan: Str = embed "../demo/plan.txt"
 
 test "the demo's plan" {
   with_services(() => {

@@ -1,0 +1,147 @@
+// Fakes of the catalog and the media library, and helpers for the tests that run the real main.
+import json
+import random
+import server/scenarios { FakeResponse, PeerRequest, Peers, peer_address, run_command }
+import ../catalog { Entry, ViewEntry }
+import ../images { Image, Tags }
+import ../main
+import ../product { Option }
+import ../random_shops { Shop, with_unset_tags }
+
+// Each list has its items' JSON.
+pub shared type Services {
+  pub products: List<Text>,
+  pub images: List<Text>,
+  mishaps: List<Mishap> = [],
+  pub calls: List<PeerRequest> = [],
+  needs_tokens: Bool = true,
+}
+
+// A response that a service gives once, in place of a page. Pages count from 0.
+data Mishap { peer: Text, page: Int, response: FakeResponse }
+
+pub const page_size = 4
+
+// This has characters that the program has to escape.
+pub const cursor_prefix = "a+b/c&from="
+
+pub fn start_of(request: PeerRequest) -> Int {
+  cursor = request.query.get("cursor") else return 0
+  cursor.strip_prefix(cursor_prefix)?.to_int() else panic("the cursor was changed to {cursor}")
+}
+
+fn page_of(items: [Text], start: Int) -> FakeResponse {
+  end = min(start + page_size, items.size)
+  next = if end < items.size { json.quote("{cursor_prefix}{end}") } else { "null" }
+  FakeResponse { body: "\{\"items\": [{items[start..end].join(",")}], \"next\": {next}\}" }
+}
+
+pub Services is Peers {
+  fn respond(edit self, request: PeerRequest) -> FakeResponse {
+    @calls.push(request)
+
+    // Each service gets its own token, and never the other's.
+    token: Text? = if @needs_tokens { "Bearer {request.peer}-token" } else { none }
+    expect request.header("authorization") == token
+    start = start_of(request)
+    page = start / page_size
+    if @mishaps.find_where(each => each.peer == request.peer and each.page == page) is some(at) {
+      return @mishaps.remove(at).response
+    }
+
+    match request.route {
+      ["GET", "products"] if request.peer == "catalog" => page_of(@products, start)
+      ["GET", "images"] if request.peer == "media" => page_of(@images, start)
+      else => FakeResponse { status: 404 }
+    }
+  }
+}
+
+pub fn Services.stock(edit self, take products: List<Text>, take images: List<Text>) {
+  @products = products
+  @images = images
+}
+
+// `spelling` chooses how each missing tag is written.
+pub fn Services.stock_shop(edit self, shop: Shop, spelling: u64 = 0) {
+  var rng = random.new(spelling)
+  @stock(
+    shop.entries.map(entry => json.encode(entry)),
+    shop.library.map(image => with_unset_tags(image, edit rng)),
+  )
+}
+
+pub fn Services.spoil(edit self, peer: Str, page: Int, response: FakeResponse, times: Int) {
+  for _ in 0..times { @mishaps.push(Mishap { peer, page, response }) }
+}
+
+pub fn Services.tries_of(self, peer: Str, page: Int) -> Int {
+  @calls.count(call => call.peer == peer and start_of(call) == page * page_size)
+}
+
+pub fn Services.drop_tokens(edit self) { @needs_tokens = false }
+
+// Each service has three pages of this, and the report would change if any item were left out.
+pub fn paged_shop() -> Shop {
+  ids = List.filled_by(2 * page_size + 1, at => "stool-{at}")
+  entries = ids.map(id => Entry {
+    id,
+    revision: "A",
+    options: [Option { name: "seat", values: ["red", "tan"] }],
+    rules: [],
+    views: [ViewEntry { name: "top", shows: ["seat"] }],
+  })
+
+  library = ids.map(id => {
+    tags = Tags {
+      product: id,
+      revision: "A",
+      view: "top",
+      options: Map.of_pairs([("seat", "red")]),
+    }
+
+    Image { id: "red-{id}", url: "{id}.jpg", tags }
+  })
+
+  Shop { entries, library }
+}
+
+pub const demo_products: [u8] = embed "../../demo/products"
+pub const demo_images: [u8] = embed "../../demo/images"
+pub const demo_report: Str = embed "../../demo/report.txt"
+pub const demo_plan: Str = embed "../../demo/plan.txt"
+
+pub fn items_of(page: [u8]) -> List<Text> {
+  {
+    json.parse(page).at("items").items().map(item => item.json())
+  } catch e {
+    panic("{e}")
+  }
+}
+
+pub fn demo_services() -> Services {
+  Services { products: items_of(demo_products), images: items_of(demo_images) }
+}
+
+pub fn with_services(scene: fn()) {
+  variables: [Str] = [
+    "CATALOG_URL={peer_address("catalog")}",
+    "CATALOG_TOKEN=catalog-token",
+    "MEDIA_URL={peer_address("media")}",
+    "MEDIA_TOKEN=media-token",
+  ]
+  scenarios.run(main.main, autostart: false, settings: variables, scene)
+}
+
+pub fn expect_all_or_nothing(report: Str, options: Str = "") {
+  outcome = simulate(() => run_command(options))
+  match outcome.exit_code {
+    0 => { expect outcome.stdout == report }
+    // The simulation also fails standard output, which may have taken some of the report by then.
+    3 => {
+      expect report.starts_with(outcome.stdout) and outcome.stderr.contains("incomplete")
+    }
+    137 | 143 => { expect report.starts_with(outcome.stdout) }  // Its SIGKILL or SIGTERM.
+    else => { expect outcome.exit_code == 1 and outcome.stdout == "" }
+  }
+}
