@@ -6,7 +6,8 @@ import server/scenarios {
 }
 import ./end_to_end/fake_services {
   Services, cursor_prefix, demo_images, demo_plan, demo_products, demo_report, demo_services,
-  expect_all_or_nothing, items_of, page_size, paged_shop, start_of, with_services,
+  expect_all_or_nothing, expect_failed, expect_refused, items_of, page_size, paged_shop, start_of,
+  velvet_close_up, with_services,
 }
 import ./images { Image, Tags }
 import ./model { expected_text }
@@ -89,8 +90,8 @@ test "a service that refuses or stays down is named, and there's no report" {
   with_services(() => {
     set_peer(peer, :status(status))
     outcome = run_command("")
-    expect outcome.exit_code == 1 and outcome.stdout == ""
-    expect outcome.stderr.contains("can't read the {name}") and outcome.stderr.contains("{status}")
+    expect_failed(outcome, saying: "can't read the {name}")
+    expect outcome.stderr.contains("{status}")
   })
 }
 
@@ -113,9 +114,7 @@ test "if any one page of either service can't be read, there's no report" {
   Peers.stock_shop(paged_shop())
   Peers.spoil(peer, each(0..3), response, times: 10)
   with_services(() => {
-    outcome = run_command("")
-    expect outcome.exit_code == 1 and outcome.stdout == ""
-    expect outcome.stderr.contains("can't read the {name}")
+    expect_failed(run_command(""), saying: "can't read the {name}")
   })
 }
 
@@ -141,10 +140,7 @@ test "a catalog with an empty value is refused, and the product is named" {
 
 test "a catalog without its rules isn't taken to sell everything" {
   Peers.stock([`{"id": "stool", "revision": "A", "options": [], "views": []}`], [])
-  with_services(() => {
-    outcome = run_command("")
-    expect outcome.exit_code == 1 and outcome.stdout == "" and outcome.stderr.contains("rules")
-  })
+  with_services(() => { expect_failed(run_command(""), saying: "rules") })
 }
 
 test "whatever fails, there's never a report on part of the data" {
@@ -179,10 +175,7 @@ test "a missing address for the media library is named" {
 }
 
 test "an unknown option is refused before any call" {
-  with_services(() => {
-    outcome = run_command("--jsno")
-    expect outcome.exit_code == 2 and outcome.stdout == "" and Peers.calls.is_empty()
-  })
+  with_services(() => { expect_refused(run_command("--jsno")) })
 }
 
 // ## Where a list ends
@@ -200,8 +193,8 @@ test "a page with no next isn't taken for the last" {
   Peers.spoil(peer, 0, FakeResponse { body: "\{\"items\": [{items}]{rest}\}" }, times: 1)
   with_services(() => {
     outcome = run_command("")
-    expect outcome.exit_code == 1 and outcome.stdout == ""
-    expect outcome.stderr.contains("can't read the {name}") and outcome.stderr.contains(`"next"`)
+    expect_failed(outcome, saying: "can't read the {name}")
+    expect outcome.stderr.contains(`"next"`)
   })
 }
 
@@ -219,10 +212,8 @@ fn Services.send_image_pages(edit self, pages: [List<Text>]) {
 test "a library that keeps sending empty pages is given up on after 1,000" {
   Peers.send_image_pages(empty_pages(1500))
   with_services(() => {
-    outcome = run_command("")
+    expect_failed(run_command(""), saying: "can't read the media library")
     expect Peers.calls.count(call => call.peer == "media") == 1000
-    expect outcome.exit_code == 1 and outcome.stdout == ""
-    expect outcome.stderr.contains("can't read the media library")
   })
 }
 
@@ -245,20 +236,11 @@ test "a tag that's absent, null or empty gives the same report" (seed: u64, spel
   })
 }
 
-const velvet_close_up = `{"product": "harbor-sofa", "revision": "B", "view": "close-up", `
-  + `"options": {"fabric": "velvet"}}`
-
-// Runs the demo with one more image. It's a close-up in velvet, but for one change to its tags.
-fn run_with_img_11(from: Str, to: Str) -> CommandResult {
-  tags = velvet_close_up.replace(from, to)
-  image = `{"id": "img-11", "url": "11.jpg", "tags": ` + tags + `}`
-  Peers.stock(items_of(demo_products), items_of(demo_images) + [image])
-  run_command("")
-}
-
 test "a hidden or unknown option that's null or empty doesn't keep an image out" {
+  tags = velvet_close_up.replace(`"velvet"`, `"velvet", "legs": null, "piping": ""`)
+  Peers.add_image("img-11", tags)
   with_services(() => {
-    outcome = run_with_img_11(`"velvet"`, `"velvet", "legs": null, "piping": ""`)
+    outcome = run_command("")
     expect outcome.exit_code == 0
     expect outcome.stdout.contains("close-up (fabric=velvet), for 2 combinations\n    img-11 ")
     expect outcome.stdout.contains("Shooting list: 7 pictures to fill 12 gaps\n")
@@ -278,7 +260,8 @@ test "an image with a null or empty tag only needs to be tagged" {
     "1 image\n  img-9 has no legs tag\n",
     "2 images\n  img-9 has no legs tag\n  img-11 has no {missing} tag\n",
   )
-  with_services(() => { expect run_with_img_11(from, to) == CommandResult { stdout } })
+  Peers.add_image("img-11", velvet_close_up.replace(from, to))
+  with_services(() => { expect run_command("") == CommandResult { stdout } })
 }
 
 fn demo_report_misled_by(reason: Str) -> Text {
@@ -289,8 +272,10 @@ fn demo_report_misled_by(reason: Str) -> Text {
 
 test "null and empty tags don't hide that an image would mislead" {
   on_brass = `"front", "options": {"fabric": "", "legs": "brass", "layout": null}`
+  tags = velvet_close_up.replace(`"close-up", "options": {"fabric": "velvet"}`, on_brass)
+  Peers.add_image("img-11", tags)
   with_services(() => {
-    expect run_with_img_11(`"close-up", "options": {"fabric": "velvet"}`, on_brass)
+    expect run_command("")
       == CommandResult { stdout: demo_report_misled_by("shows legs=brass, which isn't offered") }
   })
 }
@@ -300,12 +285,12 @@ test "the tags that an image has may be enough to tell that it isn't sold" {
     ("img-11", "front", `"fabric": "leather", "layout": "corner"`),
     ("img-12", "front", `"fabric": "velvet", "layout": "corner"`),
     ("img-13", "room", `"fabric": "velvet", "legs": "steel"`),
-  ].map(((id, view, options)) => {
+  ]
+  for (id, view, options) in images {
     tags = velvet_close_up.replace("close-up", view).replace(`"fabric": "velvet"`, options)
-    "\{\"id\": \"{id}\", \"url\": \"{id}.jpg\", \"tags\": {tags}\}"
-  })
+    Peers.add_image(id, tags)
+  }
 
-  Peers.stock(items_of(demo_products), items_of(demo_images) + images)
   unsold = "shows a combination that isn't sold"
   stdout = demo_report
     .replace("shoppers: 4 images", "shoppers: 6 images")
@@ -321,29 +306,23 @@ test "a space is still a name" {
     (`"B"`, "shows revision  , but B is on sale"),
     (`"velvet"`, "shows fabric= , which isn't offered"),
   )
+  Peers.add_image("img-11", velvet_close_up.replace(from, `" "`))
   with_services(() => {
-    expect run_with_img_11(from, `" "`) == CommandResult { stdout: demo_report_misled_by(reason) }
+    expect run_command("") == CommandResult { stdout: demo_report_misled_by(reason) }
   })
 }
 
 test "a tag of another type fails the run, and the error has the image's id" {
   (from, to) = each((`"B"`, `2`), (`"velvet"`, `["velvet", "linen"]`))
-  with_services(() => {
-    outcome = run_with_img_11(from, to)
-    expect outcome.exit_code == 1 and outcome.stdout == ""
-    expect outcome.stderr.contains("img-11")
-  })
+  Peers.add_image("img-11", velvet_close_up.replace(from, to))
+  with_services(() => { expect_failed(run_command(""), saying: "img-11") })
 }
 
 // ## Images with no address
 
-// Adds a well-tagged close-up in velvet to the demo. `url` is its member of that name, if any.
-fn Services.add_img_11(edit self, url: Str) {
-  @images.push(`{"id": "img-11", ` + url + `"tags": ` + velvet_close_up + `}`)
-}
-
 test "an image with no url is left out, and fills no gap" {
-  Peers.add_img_11(each(`"url": "", `, `"url": null, `, ""))
+  url: Str? = each(`""`, `null`, none)
+  Peers.add_image("img-11", velvet_close_up, url)
   stdout = demo_report.replace(
     "1 image\n  img-9 has no legs tag\n",
     "2 images\n  img-9 has no legs tag\n  img-11 has no url\n",
@@ -358,15 +337,12 @@ test "an image with no url is left out, and fills no gap" {
 }
 
 test "a url of another type fails the run, and the error has the image's id" {
-  Peers.add_img_11(`"url": ` + each(`7`, `false`, `["11.jpg"]`, `{}`) + `, `)
-  with_services(() => {
-    outcome = run_command("")
-    expect outcome.exit_code == 1 and outcome.stdout == "" and outcome.stderr.contains("img-11")
-  })
+  Peers.add_image("img-11", velvet_close_up, url: each(`7`, `false`, `["11.jpg"]`, `{}`))
+  with_services(() => { expect_failed(run_command(""), saying: "img-11") })
 }
 
 test "a space is still an address" {
-  Peers.add_img_11(`"url": " ", `)
+  Peers.add_image("img-11", velvet_close_up, url: `" "`)
   with_services(() => {
     report = run_command("").stdout
     expect report.contains("close-up (fabric=velvet), for 2 combinations\n    img-11  \n")
@@ -430,8 +406,8 @@ test "a page is given up after four tries" {
   peer = each("catalog", "media")
   Peers.spoil(peer, 0, passing_failure(), times: 4)
   with_services(() => {
-    outcome = run_command("")
-    expect outcome.exit_code == 1 and outcome.stdout == "" and Peers.tries_of(peer, 0) == 4
+    expect_failed(run_command(""))
+    expect Peers.tries_of(peer, 0) == 4
   })
 }
 
@@ -453,8 +429,8 @@ test "a wrongly labelled 503 gets four tries, and a 404 just one" {
   (status, tries) = each((503, 4), (404, 1))
   Peers.spoil("media", 0, mislabelled(status), times: 10)
   with_services(() => {
-    outcome = run_command("")
-    expect outcome.exit_code == 1 and outcome.stdout == "" and Peers.tries_of("media", 0) == tries
+    expect_failed(run_command(""))
+    expect Peers.tries_of("media", 0) == tries
   })
 }
 
@@ -547,7 +523,8 @@ test "a refusal isn't tried again, and the token isn't printed with it" {
   Peers.spoil(peer, 0, FakeResponse { status: each(400, 401, 403, 404, 501) }, times: 1)
   with_services(() => {
     outcome = run_command("")
-    expect outcome.exit_code == 1 and outcome.stdout == "" and Peers.tries_of(peer, 0) == 1
+    expect_failed(outcome)
+    expect Peers.tries_of(peer, 0) == 1
     expect not outcome.stderr.contains("{peer}-token")
   })
 }
@@ -572,8 +549,7 @@ test "a redirect isn't followed, even to the same address" {
 
     Peers.spoil(peer, 0, moved, times: 1)
 
-    outcome = run_command("")
-    expect outcome.exit_code == 1 and outcome.stdout == "" and outcome.stderr.contains("{status}")
+    expect_failed(run_command(""), saying: "{status}")
     expect Peers.tries_of(peer, 0) == 1 and Peers.tries_of("elsewhere", 0) == 0
   })
 }
@@ -586,10 +562,8 @@ test "a token is kept from a plain http address on another machine" {
     each("shop.example", "10.0.0.5:8080", "localhost.shop.example", "127.0.0.1.shop.example")
   with_services(() => {
     outcome = run_command("{service}_URL=http://{address}")
-    expect outcome.exit_code == 2 and outcome.stdout == "" and Peers.calls.is_empty()
-    expect outcome.stderr.contains(
-      "\"{service}_TOKEN\": a secret can only be sent to an https address"
-    )
+    reason = "\"{service}_TOKEN\": a secret can only be sent to an https address"
+    expect_refused(outcome, saying: reason)
   })
 }
 
@@ -626,10 +600,7 @@ test "a plan has singulars, no empty lists of options, and no control characters
 
 test "there's no plan if a page has no next" {
   Peers.spoil(each("catalog", "media"), 0, FakeResponse { body: `{"items": []}` }, times: 1)
-  with_services(() => {
-    outcome = run_command("--plan")
-    expect outcome.exit_code == 1 and outcome.stdout == "" and outcome.stderr.contains(`"next"`)
-  })
+  with_services(() => { expect_failed(run_command("--plan"), saying: `"next"`) })
 }
 
 test "whatever fails, there's never a plan on part of the data" {
@@ -708,9 +679,9 @@ test "the plan for an empty library" {
 }
 
 test "combinations that are complete already are counted, even with no builds" {
-  oak_legs = `{"id": "img-11", "url": "11.jpg", "tags": {"product": "harbor-sofa", `
-    + `"revision": "B", "view": "leg-detail", "options": {"legs": "oak"}}}`
-  Peers.stock(items_of(demo_products), items_of(demo_images) + [oak_legs])
+  oak_legs = `{"product": "harbor-sofa", "revision": "B", "view": "leg-detail", `
+    + `"options": {"legs": "oak"}}`
+  Peers.add_image("img-11", oak_legs)
   with_none = """
     Plan: 0 builds for 0 pictures to fill 0 gaps
     Left: 7 pictures to fill 9 gaps
@@ -742,11 +713,7 @@ test "a bad budget, or one without --plan, is refused before any call" {
     "--plan --builds=",
     "--plan --builds",
   )
-  with_services(() => {
-    outcome = run_command(options)
-    expect outcome.exit_code == 2 and outcome.stdout == "" and Peers.calls.is_empty()
-    expect outcome.stderr.contains("--builds")
-  })
+  with_services(() => { expect_refused(run_command(options), saying: "--builds") })
 }
 
 // ## A launch
@@ -805,10 +772,9 @@ test "a product that isn't planned is still checked" {
   products = items_of(demo_products).map(sofa => sofa.replace(`"oak","steel"`, `"oak","steel",""`))
   Peers.stock(products, items_of(demo_images))
   Peers.add_stool()
+  id = each("cove-stool", "dune-futon")
   with_services(() => {
-    outcome = run_command("--plan --product {each("cove-stool", "dune-futon")}")
-    expect outcome.exit_code == 1 and outcome.stdout == ""
-    expect outcome.stderr.contains("harbor-sofa")
+    expect_failed(run_command("--plan --product {id}"), saying: "harbor-sofa")
   })
 }
 
@@ -827,9 +793,7 @@ test "each id that isn't in the catalog is named, and there's no plan" {
 
 test "--product without --plan is refused before any call" {
   with_services(() => {
-    outcome = run_command("--product harbor-sofa")
-    expect outcome.exit_code == 2 and outcome.stdout == "" and Peers.calls.is_empty()
-    expect outcome.stderr.contains("--product needs --plan")
+    expect_refused(run_command("--product harbor-sofa"), saying: "--product needs --plan")
   })
 }
 
@@ -978,11 +942,7 @@ test "a malformed sample, or one without --plan, is refused before any call" {
     "--plan --sample",
     "--sample harbor-sofa:fabric=leather,legs=oak,layout=straight",
   )
-  with_services(() => {
-    outcome = run_command(options)
-    expect outcome.exit_code == 2 and outcome.stdout == "" and Peers.calls.is_empty()
-    expect outcome.stderr.contains("--sample")
-  })
+  with_services(() => { expect_refused(run_command(options), saying: "--sample") })
 }
 
 test "what a sample gets wrong is named, and there's no plan" {
@@ -1001,10 +961,7 @@ test "what a sample gets wrong is named, and there's no plan" {
 
 test "a service's failure comes before a sample that isn't in the catalog" {
   Peers.spoil("media", 2, FakeResponse { status: 404 }, times: 1)
-  with_services(() => {
-    outcome = run_command("--plan --sample dune-futon:")
-    expect outcome.exit_code == 1 and outcome.stdout == ""
-  })
+  with_services(() => { expect_failed(run_command("--plan --sample dune-futon:")) })
 }
 
 test "a sample may have no options, and its control characters aren't printed" {

@@ -1,7 +1,9 @@
 // Fakes of the catalog and the media library, and helpers for the tests that run the real main.
 import json
 import random
-import server/scenarios { FakeResponse, PeerRequest, Peers, peer_address, run_command }
+import server/scenarios {
+  CommandResult, FakeResponse, PeerRequest, Peers, peer_address, run_command,
+}
 import ../catalog { Entry, ViewEntry }
 import ../images { Image, Tags }
 import ../main
@@ -71,6 +73,12 @@ pub fn Services.stock_shop(edit self, shop: Shop, spelling: u64 = 0) {
   )
 }
 
+// `tags` and `url` are JSON. If `url` is none, it's left out.
+pub fn Services.add_image(edit self, id: Str, tags: Str, url: Str? = `"new.jpg"`) {
+  member: Text = if url is some(value) { "\"url\": {value}, " } else { "" }
+  @images.push("\{\"id\": \"{id}\", {member}\"tags\": {tags}\}")
+}
+
 pub fn Services.spoil(edit self, peer: Str, page: Int, response: FakeResponse, times: Int) {
   for _ in 0..times { @mishaps.push(Mishap { peer, page, response }) }
 }
@@ -111,6 +119,10 @@ pub const demo_images: [u8] = embed "../../demo/images"
 pub const demo_report: Str = embed "../../demo/report.txt"
 pub const demo_plan: Str = embed "../../demo/plan.txt"
 
+// The tags of a picture that the demo lacks.
+pub const velvet_close_up = `{"product": "harbor-sofa", "revision": "B", "view": "close-up", `
+  + `"options": {"fabric": "velvet"}}`
+
 pub fn items_of(page: [u8]) -> List<Text> {
   {
     json.parse(page).at("items").items().map(item => item.json())
@@ -123,6 +135,8 @@ pub fn demo_services() -> Services {
   Services { products: items_of(demo_products), images: items_of(demo_images) }
 }
 
+with Peers = demo_services()
+
 pub fn with_services(scene: fn()) {
   variables: [Str] = [
     "CATALOG_URL={peer_address("catalog")}",
@@ -131,6 +145,17 @@ pub fn with_services(scene: fn()) {
     "MEDIA_TOKEN=media-token",
   ]
   scenarios.run(main.main, autostart: false, settings: variables, scene)
+}
+
+// A service couldn't be read, or its data was invalid. The error has the text `saying`.
+pub fn expect_failed(outcome: CommandResult, saying: Str = "") {
+  expect outcome.exit_code == 1 and outcome.stdout == "" and outcome.stderr.contains(saying)
+}
+
+// An option or a setting was wrong, and that was found before any call.
+pub fn expect_refused(outcome: CommandResult, saying: Str = "") {
+  expect outcome.exit_code == 2 and outcome.stdout == "" and outcome.stderr.contains(saying)
+  expect Peers.calls.is_empty()
 }
 
 pub fn expect_all_or_nothing(report: Str, options: Str = "") {
@@ -142,6 +167,6 @@ pub fn expect_all_or_nothing(report: Str, options: Str = "") {
       expect report.starts_with(outcome.stdout) and outcome.stderr.contains("incomplete")
     }
     137 | 143 => { expect report.starts_with(outcome.stdout) }  // Its SIGKILL or SIGTERM.
-    else => { expect outcome.exit_code == 1 and outcome.stdout == "" }
+    else => expect_failed(outcome)
   }
 }
