@@ -6,7 +6,7 @@ import server/scenarios {
 }
 import ./end_to_end/fake_services {
   Services, cursor_prefix, demo_images, demo_plan, demo_products, demo_report, demo_services,
-  expect_all_or_nothing, expect_failed, expect_refused, items_of, page_size, paged_shop, start_of,
+  expect_all_or_nothing, expect_failed, expect_refused, items_of, page_size, paged_shop,
   velvet_close_up, with_services,
 }
 import ./images { Image, Tags }
@@ -369,6 +369,38 @@ test "a flaw in an image's tags comes before its lack of a url" {
 
 // ## Retries and redirects
 
+// A service answers with `response` in place of one page, `times` times, and has to be asked for
+// that page `tries` times. If that outlasts the failures, the report is whole, and otherwise the
+// run fails. A wait that the service asks for is kept, and its token is never printed.
+fn expect_tries(
+  take response: FakeResponse,
+  times: Int,
+  tries: Int,
+  peer: Str = "media",
+  page: Int = 0,
+  wait_s: Int = 0,
+  report: Str = demo_report,
+) {
+  if wait_s > 0 { response.headers.push(("retry-after", "{wait_s}")) }
+  Peers.spoil(peer, page, response, times)
+  with_services(() => {
+    outcome = run_command("")
+    if tries > times {
+      expect outcome.exit_code == 0 and outcome.stdout == report
+    } else {
+      expect_failed(outcome)
+    }
+
+    expect not outcome.stderr.contains("{peer}-token")
+
+    calls = Peers.calls_for(peer, page)
+    expect calls.size == tries
+    for at in 1..tries {
+      expect calls[at].at - calls[at - 1].at >= max(Duration.from_seconds(wait_s), 250ms)
+    }
+  })
+}
+
 // The last two are a dropped connection, and a page that comes too late to be used.
 fn passing_failure() -> FakeResponse {
   each(
@@ -385,12 +417,9 @@ fn passing_failure() -> FakeResponse {
 test "a page that fails up to three times is tried again, and the report is whole" {
   (peer, page, times) = (each("catalog", "media"), each(0, 2), each(1, 3))
   Peers.stock_shop(paged_shop())
-  Peers.spoil(peer, page, passing_failure(), times)
-  with_services(() => {
-    outcome = run_command("")
-    expect outcome.exit_code == 0 and outcome.stdout == expected_text(paged_shop())
-    expect Peers.tries_of(peer, page) == times + 1 and Peers.tries_of(peer, 1) == 1
-  })
+  report = expected_text(paged_shop())
+  expect_tries(passing_failure(), times, tries: times + 1, peer, page, report: report)
+  expect Peers.calls_for(peer, 1).size == 1
 }
 
 test "a page still gets four tries after many others have needed them" {
@@ -403,12 +432,7 @@ test "a page still gets four tries after many others have needed them" {
 }
 
 test "a page is given up after four tries" {
-  peer = each("catalog", "media")
-  Peers.spoil(peer, 0, passing_failure(), times: 4)
-  with_services(() => {
-    expect_failed(run_command(""))
-    expect Peers.tries_of(peer, 0) == 4
-  })
+  expect_tries(passing_failure(), times: 4, tries: 4, peer: each("catalog", "media"))
 }
 
 // As from a gateway that swaps in its own error page.
@@ -417,21 +441,12 @@ fn mislabelled(status: Int) -> FakeResponse {
 }
 
 test "a busy service is tried again, even if its body is wrongly labelled gzip" {
-  peer = each("catalog", "media")
-  Peers.spoil(peer, 0, mislabelled(each(503, 429)), times: 1)
-  with_services(() => {
-    outcome = run_command("")
-    expect outcome.exit_code == 0 and outcome.stdout == demo_report and Peers.tries_of(peer, 0) == 2
-  })
+  expect_tries(mislabelled(each(503, 429)), times: 1, tries: 2, peer: each("catalog", "media"))
 }
 
 test "a wrongly labelled 503 gets four tries, and a 404 just one" {
   (status, tries) = each((503, 4), (404, 1))
-  Peers.spoil("media", 0, mislabelled(status), times: 10)
-  with_services(() => {
-    expect_failed(run_command(""))
-    expect Peers.tries_of("media", 0) == tries
-  })
+  expect_tries(mislabelled(status), times: 10, tries)
 }
 
 fn labelled_gzip(take body: List<u8>) -> FakeResponse {
@@ -457,23 +472,6 @@ fn packed_page_of(size: Int) -> FakeResponse {
   labelled_gzip(body)
 }
 
-// The library answers with this, `times` times, and the waits that it asks for are to be kept.
-fn expect_tries(take response: FakeResponse, wait_s: Int, times: Int, tries: Int) {
-  if wait_s > 0 { response.headers.push(("retry-after", "{wait_s}")) }
-  Peers.spoil("media", 0, response, times)
-  with_services(() => {
-    outcome = run_command("")
-    (exit_code, stdout) = if tries > times { (0, demo_report) } else { (1, "") }
-    expect outcome.exit_code == exit_code and outcome.stdout == stdout
-
-    calls = Peers.calls.filter(call => call.peer == "media" and start_of(call) == 0)
-    expect calls.size == tries
-    for at in 1..tries {
-      expect calls[at].at - calls[at - 1].at >= max(Duration.from_seconds(wait_s), 250ms)
-    }
-  })
-}
-
 test "a passing failure gets the same tries and waits, whatever its body" {
   status = each(429, 500, 502, 503, 504)
   (wait_s, times, tries) = each((0, 1, 2), (0, 4, 4), (40, 3, 4), (50, 3, 3), (200, 1, 1))
@@ -488,7 +486,7 @@ test "a passing failure gets the same tries and waits, whatever its body" {
     )
   }
 
-  expect_tries(FakeResponse { ..response, status }, wait_s, times, tries)
+  expect_tries(FakeResponse { ..response, status }, times, tries, wait_s: wait_s)
 }
 
 test "so does one whose body is too large, before or after it's decompressed" {
@@ -499,12 +497,12 @@ test "so does one whose body is too large, before or after it's decompressed" {
     FakeResponse { body: " ".repeat(size) }
   }
 
-  expect_tries(FakeResponse { ..response, status: each(429, 502) }, wait_s: 40, times: 1, tries: 2)
+  expect_tries(FakeResponse { ..response, status: each(429, 502) }, times: 1, tries: 2, wait_s: 40)
 }
 
 test "a page that's damaged on its way gets four tries too" {
   (times, tries) = each((3, 4), (4, 4))
-  expect_tries(damaged_page(), wait_s: 0, times, tries)
+  expect_tries(damaged_page(), times, tries)
 }
 
 test "a page is asked for in gzip, and may be 16 MiB once it's decompressed" {
@@ -513,20 +511,14 @@ test "a page is asked for in gzip, and may be 16 MiB once it's decompressed" {
   with_services(() => {
     outcome = run_command("")
     expect outcome.exit_code == exit_code and outcome.stdout == stdout
-    expect Peers.tries_of("media", 0) == 1
+    expect Peers.calls_for("media", 0).size == 1
     expect Peers.calls.all(call => call.header("accept-encoding") == "gzip")
   })
 }
 
 test "a refusal isn't tried again, and the token isn't printed with it" {
-  peer = each("catalog", "media")
-  Peers.spoil(peer, 0, FakeResponse { status: each(400, 401, 403, 404, 501) }, times: 1)
-  with_services(() => {
-    outcome = run_command("")
-    expect_failed(outcome)
-    expect Peers.tries_of(peer, 0) == 1
-    expect not outcome.stderr.contains("{peer}-token")
-  })
+  refusal = FakeResponse { status: each(400, 401, 403, 404, 501) }
+  expect_tries(refusal, times: 1, tries: 1, peer: each("catalog", "media"))
 }
 
 test "a page may take nearly 30 s" {
@@ -550,7 +542,7 @@ test "a redirect isn't followed, even to the same address" {
     Peers.spoil(peer, 0, moved, times: 1)
 
     expect_failed(run_command(""), saying: "{status}")
-    expect Peers.tries_of(peer, 0) == 1 and Peers.tries_of("elsewhere", 0) == 0
+    expect Peers.calls_for(peer, 0).size == 1 and Peers.calls_for("elsewhere", 0).size == 0
   })
 }
 

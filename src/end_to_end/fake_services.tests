@@ -27,7 +27,7 @@ pub const page_size = 4
 // This has characters that the program has to escape.
 pub const cursor_prefix = "a+b/c&from="
 
-pub fn start_of(request: PeerRequest) -> Int {
+fn start_of(request: PeerRequest) -> Int {
   cursor = request.query.get("cursor") else return 0
   cursor.strip_prefix(cursor_prefix)?.to_int() else panic("the cursor was changed to {cursor}")
 }
@@ -83,8 +83,8 @@ pub fn Services.spoil(edit self, peer: Str, page: Int, response: FakeResponse, t
   for _ in 0..times { @mishaps.push(Mishap { peer, page, response }) }
 }
 
-pub fn Services.tries_of(self, peer: Str, page: Int) -> Int {
-  @calls.count(call => call.peer == peer and start_of(call) == page * page_size)
+pub fn Services.calls_for(self, peer: Str, page: Int) -> List<PeerRequest> {
+  @calls.filter(call => call.peer == peer and start_of(call) == page * page_size)
 }
 
 pub fn Services.drop_tokens(edit self) { @needs_tokens = false }
