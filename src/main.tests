@@ -18,17 +18,9 @@ with scenarios
 
 with Peers = demo_services()
 
-test "the demo's report" {
+test "the demo's report is demo/report.txt" {
   with_services(() => {
     expect run_command("") == CommandResult { stdout: demo_report }
-  })
-}
-
-test "a random shop gets the model's report" (seed: u64) {
-  shop = random_shop(seed)
-  Peers.stock_shop(shop)
-  with_services(() => {
-    expect run_command("") == CommandResult { stdout: expected_text(shop) }
   })
 }
 
@@ -39,7 +31,7 @@ test "every page of both services is read" {
   })
 }
 
-test "the report as JSON" {
+test "the JSON report has the galleries, the rejected images and the shots" {
   stool = `{"id": "stool", "revision": "2", "rules": [], "options": [`
     + `{"name": "seat", "values": ["red", "tan"]}, {"name": "legs", "values": ["oak", "ash"]}], `
     + `"views": [{"name": "top", "shows": ["seat"]}]}`
@@ -150,7 +142,7 @@ test "whatever fails, there's never a report on part of the data" {
   })
 }
 
-test "nor is there when the catalog has several pages, and is flaky too" {
+test "there's never a report on part of the data when both services are flaky and have several pages" {
   (catalog_percent, media_percent) = each((0, 0), (50, 0), (90, 0), (50, 50))
   Peers.stock_shop(paged_shop())
   with_services(() => {
@@ -160,7 +152,7 @@ test "nor is there when the catalog has several pages, and is flaky too" {
   })
 }
 
-test "a missing address is named" {
+test "a missing address for the catalog is named" {
   scenarios.run(main, autostart: false, () => {
     expect run_command("")
       == CommandResult { exit_code: 2, stderr: "missing-photos: CATALOG_URL isn't set\n" }
@@ -228,7 +220,10 @@ test "999 empty pages in a row are read through, each time" {
 
 // ## Tags that aren't set
 
-test "a tag that's absent, null or empty gives the same report" (seed: u64, spelling: u64) {
+test "a random shop gets the model's report, whether its unset tags are absent, null or empty" (
+  seed: u64,
+  spelling: u64,
+) {
   shop = random_shop(seed)
   Peers.stock_shop(shop, spelling)
   with_services(() => {
@@ -300,7 +295,7 @@ test "the tags that an image has may be enough to tell that it isn't sold" {
   with_services(() => { expect run_command("") == CommandResult { stdout } })
 }
 
-test "a space is still a name" {
+test "a tag that's a space is still a name" {
   (from, reason) = each(
     (`"harbor-sofa"`, "shows  , which isn't in the catalog"),
     (`"B"`, "shows revision  , but B is on sale"),
@@ -341,7 +336,7 @@ test "a url of another type fails the run, and the error has the image's id" {
   with_services(() => { expect_failed(run_command(""), saying: "img-11") })
 }
 
-test "a space is still an address" {
+test "a url that's a space is still an address" {
   Peers.add_image("img-11", velvet_close_up, url: `" "`)
   with_services(() => {
     report = run_command("").stdout
@@ -489,7 +484,7 @@ test "a passing failure gets the same tries and waits, whatever its body" {
   expect_tries(FakeResponse { ..response, status }, times, tries, wait_s: wait_s)
 }
 
-test "so does one whose body is too large, before or after it's decompressed" {
+test "a passing failure is tried again even if its body is too large, compressed or not" {
   size = (16 << 20) + 1
   response = if each(true, false) {
     packed_page_of(size)
@@ -500,7 +495,7 @@ test "so does one whose body is too large, before or after it's decompressed" {
   expect_tries(FakeResponse { ..response, status: each(429, 502) }, times: 1, tries: 2, wait_s: 40)
 }
 
-test "a page that's damaged on its way gets four tries too" {
+test "a page that's damaged on its way gets four tries" {
   (times, tries) = each((3, 4), (4, 4))
   expect_tries(damaged_page(), times, tries)
 }
@@ -569,7 +564,7 @@ test "a service that needs no token is sent none" {
 
 // ## The plan
 
-test "the demo's plan" {
+test "the demo's plan is demo/plan.txt" {
   with_services(() => {
     expect run_command("--plan") == CommandResult { stdout: demo_plan }
   })
@@ -623,7 +618,7 @@ test "a budget stops the plan" {
   })
 }
 
-test "the plan as JSON" {
+test "the JSON plan has the builds, what's left and what's complete" {
   expected: List<Text> = [
     `{"builds":[`,
     `{"product":"harbor-sofa","revision":"B",`
@@ -646,7 +641,7 @@ test "a budget that's enough changes nothing" {
   })
 }
 
-test "the plan for an empty library" {
+test "an empty library gets a plan for every required view" {
   Peers.stock(items_of(demo_products), [])
   stdout = """
     Plan: 3 builds for 8 pictures to fill 19 gaps
@@ -850,7 +845,7 @@ test "builds take what a sample leaves, and a sample that takes nothing isn't li
   })
 }
 
-test "samples as JSON" {
+test "the JSON plan lists the samples in the form of builds" {
   expected: List<Text> = [
     `{"samples":[`,
     `{"product":"harbor-sofa","revision":"B",`
@@ -1002,7 +997,7 @@ test "a budget gets the model's plan, which is the start of the full one" (seed:
   })
 }
 
-test "a launch gets the plan of a shop that only has those products" (seed: u64, picks: [u8; 2]) {
+test "named products get the plan of a shop that only has those" (seed: u64, picks: [u8; 2]) {
   shop = random_shop(seed)
   if shop.entries.is_empty() { return }
 

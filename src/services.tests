@@ -94,7 +94,7 @@ test "a null product, revision or view is a missing tag" {
     == [Image { id: "a", url: "a" }]
 }
 
-test "so are null tags, null options and a null value" {
+test "null tags, null options and a null value are missing tags" {
   tags = each(`null`, `{"options": null}`, `{"options": {"legs": null}}`)
   page = `{"items": [{"id": "a", "url": "a", "tags": ` + tags + `}], "next": null}`
   expect images_from([page]) == [Image { id: "a", url: "a" }]
