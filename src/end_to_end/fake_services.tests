@@ -135,6 +135,14 @@ pub fn demo_services() -> Services {
   Services { products: items_of(demo_products), images: items_of(demo_images) }
 }
 
+const cove_stool = `{"id": "cove-stool", "revision": "A", "rules": [], "options": [`
+  + `{"name": "seat", "values": ["ash", "cork"]}, {"name": "legs", "values": ["black", "white"]}, `
+  + `{"name": "glides", "values": ["felt", "nylon"]}], `
+  + `"views": [{"name": "top", "shows": ["seat"]}, {"name": "base", "shows": ["legs"]}]}`
+
+// Adds a second product to the demo.
+pub fn Services.add_stool(edit self) { @products.push(cove_stool) }
+
 with Peers = demo_services()
 
 pub fn with_services(scene: fn()) {
