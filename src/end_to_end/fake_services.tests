@@ -1,9 +1,7 @@
 // Fakes of the catalog and the media library, and helpers for the tests that run the real main.
 import json
 import random
-import server/scenarios {
-  CommandResult, FakeResponse, PeerRequest, Peers, peer_address, run_command,
-}
+import server/scenarios { CommandResult, FakeResponse, PeerRequest, Peers, peer_address }
 import ../catalog { Entry, ViewEntry }
 import ../images { Image, Tags }
 import ../main
@@ -164,17 +162,4 @@ pub fn expect_failed(outcome: CommandResult, saying: Str = "") {
 pub fn expect_refused(outcome: CommandResult, saying: Str = "") {
   expect outcome.exit_code == 2 and outcome.stdout == "" and outcome.stderr.contains(saying)
   expect Peers.calls.is_empty()
-}
-
-pub fn expect_all_or_nothing(report: Str, options: Str = "") {
-  outcome = simulate(() => run_command(options))
-  match outcome.exit_code {
-    0 => { expect outcome.stdout == report }
-    // The simulation also fails standard output, which may have taken some of the report by then.
-    3 => {
-      expect report.starts_with(outcome.stdout) and outcome.stderr.contains("incomplete")
-    }
-    137 | 143 => { expect report.starts_with(outcome.stdout) }  // Its SIGKILL or SIGTERM.
-    else => expect_failed(outcome)
-  }
 }
