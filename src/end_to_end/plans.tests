@@ -90,6 +90,17 @@ test "a budget stops the plan" {
   })
 }
 
+test "if --builds is given twice, the last one counts" {
+  (first, last, heading) = each(
+    (1, 2, "Plan: 2 builds for 5 pictures to fill 11 gaps\n"),
+    (2, 1, "Plan: 1 build for 3 pictures to fill 8 gaps\n"),
+  )
+  with_services(() => {
+    outcome = run_command("--plan --builds {first} --builds {last}")
+    expect outcome == run_command("--plan --builds {last}") and outcome.stdout.starts_with(heading)
+  })
+}
+
 test "a budget that's enough changes nothing" {
   budget = each("5", "99", "99999999999999999999999")
   with_services(() => {

@@ -1,6 +1,6 @@
 // Reading both services in full, or else printing nothing.
 import json
-import server/scenarios { CommandResult, FakeResponse, Peers, run_command, set_peer }
+import server/scenarios { CommandResult, FakeResponse, PeerRequest, Peers, run_command, set_peer }
 import ../model { expected_text }
 import ./fake_services {
   Services, cursor_prefix, demo_images, demo_plan, demo_products, demo_report, demo_services,
@@ -68,6 +68,41 @@ test "999 empty pages in a row are read through, each time" {
 test "there's no plan if a page has no next" {
   Peers.spoil(each("catalog", "media"), 0, FakeResponse { body: `{"items": []}` }, times: 1)
   with_services(() => { expect_failed(run_command("--plan"), saying: `"next"`) })
+}
+
+test "an error field on a valid page isn't noticed" {
+  body = `{"items": [], "next": null, "error": "index unavailable"}`
+  Peers.spoil("media", 0, FakeResponse { body }, times: 1)
+  with_services(() => {
+    outcome = run_command("")
+    expect outcome.exit_code == 0 and outcome.stdout.contains("13 pictures to fill 24 gaps\n")
+
+    Peers.stock(items_of(demo_products), [])
+    expect run_command("") == outcome
+  })
+}
+
+// It serves the demo, but the library keeps its own place, and gives the same cursor each time.
+shared type ScrollingServices { image_calls: Int = 0 }
+
+ScrollingServices is Peers {
+  fn respond(edit self, request: PeerRequest) -> FakeResponse {
+    if request.peer == "catalog" { return FakeResponse { binary_body: demo_products } }
+
+    items = items_of(demo_images)[@image_calls * page_size..].first_items(page_size).join(",")
+    @image_calls += 1
+    next = if @image_calls < 3 { `"scroll"` } else { `null` }
+    FakeResponse { body: "\{\"items\": [{items}], \"next\": {next}\}" }
+  }
+}
+
+test "a cursor that comes twice fails the run, even if the pages differ"
+    with Peers = ScrollingServices {} {
+  with_services(() => {
+    reason = "can't read the media library: its pages go round in a circle"
+    expect_failed(run_command(""), saying: reason)
+    expect Peers.image_calls == 2
+  })
 }
 
 // ## Invalid data

@@ -156,6 +156,11 @@ test "a page is asked for in gzip, and may be 16 MiB once it's decompressed" {
   })
 }
 
+test "a busy service isn't tried again if it says x-should-retry: false" {
+  busy = FakeResponse { status: 503, headers: [("x-should-retry", "false")] }
+  expect_tries(busy, times: 1, tries: 1)
+}
+
 test "a refusal isn't tried again, and the token isn't printed with it" {
   refusal = FakeResponse { status: each(400, 401, 403, 404, 501) }
   expect_tries(refusal, times: 1, tries: 1, peer: each("catalog", "media"))

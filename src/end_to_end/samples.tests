@@ -171,6 +171,14 @@ test "a service's failure comes before a sample that isn't in the catalog" {
   with_services(() => { expect_failed(run_command("--plan --sample dune-futon:")) })
 }
 
+test "an unknown --product comes before a sample that doesn't fit the catalog" {
+  stderr = "missing-photos: --product: the catalog doesn't have \"dune-futon\"\n"
+  with_services(() => {
+    expect run_command("--plan --sample harbor-sofa:fabric=linen --product dune-futon")
+      == CommandResult { exit_code: 2, stderr }
+  })
+}
+
 test "a sample may have no options, and its control characters aren't printed" {
   bench = `{"id": "bench\n", "revision": "A", "options": [], "rules": [], `
     + `"views": [{"name": "top", "shows": []}]}`

@@ -92,6 +92,61 @@ test "a tag of another type fails the run, and the error has the image's id" {
   with_services(() => { expect_failed(run_command(""), saying: "img-11") })
 }
 
+// ## Slips that aren't noticed
+
+test "two encodings of one accented name don't match" {
+  (composed, decomposed) = ("boucl\u{e9}", "boucle\u{301}")
+  Peers.stock(
+    items_of(demo_products).map(sofa => sofa.replace("linen", composed)),
+    items_of(demo_images).map(image => image.replace("linen", decomposed)),
+  )
+  misled = [1, 2, 4].map(n => "  img-{n} shows fabric={decomposed}, which isn't offered\n").join("")
+  usual = demo_report.lines().filter(line => line.contains(" shows ")).join("\n")
+  with_services(() => {
+    outcome = run_command("")
+    expect outcome.exit_code == 0
+    expect outcome.stdout.contains("Would mislead shoppers: 7 images\n{misled}{usual}\n\n")
+    expect outcome.stdout.contains("Shooting list: 11 pictures to fill 20 gaps\n")
+  })
+}
+
+test "two images with one url are each judged by their own tags" {
+  Peers.add_image("img-11", velvet_close_up, url: `"https://media.example/6.jpg"`)
+  with_services(() => {
+    report = run_command("").stdout
+    expect report.contains(
+      "close-up (fabric=velvet), for 2 combinations\n    img-11 https://media.example/6.jpg\n"
+    )
+    expect report.contains("  img-6 shows revision A, but B is on sale\n")
+    expect report.contains("Shooting list: 7 pictures to fill 12 gaps\n")
+  })
+}
+
+test "an option that no view shows is hidden, even in an image that's tagged with it" {
+  piping = `{"name":"piping","values":["red","none"]}`
+  var images = items_of(demo_images)
+  images[0] = images[0].replace(`"straight"`, `"straight","piping":"red"`)
+  Peers.stock(
+    items_of(demo_products).map(sofa => sofa.replace(`],"rules"`, ",{piping}],\"rules\"")),
+    images,
+  )
+  with_services(() => {
+    report = run_command("").stdout
+    expect report.starts_with("""
+      Gallery of harbor-sofa revision B: 16 combinations sold, 28 gaps
+        front (fabric=linen, legs=oak, layout=straight), for 2 combinations
+          img-1 https://media.example/1.jpg
+
+      """)
+    expect report.contains("""
+      Shooting list: 8 pictures to fill 28 gaps
+        1. harbor-sofa revision B, leg-detail (legs=oak): 10 gaps
+             shoot it with fabric=linen, layout=straight, piping=red
+
+      """)
+  })
+}
+
 // ## Images with no address
 
 test "an image with no url is left out, and fills no gap" {
