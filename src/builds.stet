@@ -7,6 +7,7 @@ import ./gallery { Gallery, is_missing }
 import ./looks { Look, count_with_look, has_look, look_of }
 import ./product { Combination, Product, is_sold, lists_all_sold }
 import ./showroom { Sample }
+import ./sold_search { sold_combinations }
 
 pub data Picture { look: Look, gaps: Int }
 
@@ -358,7 +359,7 @@ pub fn plan_product(
   claim takes_nothing_twice(result.builds)
   claim is_greedy(galleries[at], at, showroom, result.builds, budget)
 
-  sold = galleries[at].product.sold_combinations()
+  sold = sold_combinations(galleries[at].product)
   var wanted = wanted_by(galleries[at], sold), gains = gains_from(wanted, sold.size)
   complete_now = gains.amounts.count(amount => amount == 0)
   samples = use_samples(galleries, at, showroom, edit wanted, edit gains)

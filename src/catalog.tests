@@ -1,3 +1,5 @@
+import ./sold_search { sold_combinations }
+
 const chair = `{"id": "chair", "revision": "A", "price": 300, "rules": [RULES], "options": [`
   + `{"name": "fabric", "values": ["velvet", "linen"]}, `
   + `{"name": "legs", "values": ["oak", "steel"]}, `
@@ -11,7 +13,7 @@ fn with_rules(rules: Str) -> Product {
 
 // Each combination is written as its three positions, so "010" is velvet, steel and low.
 fn sold_under(rules: Str) -> Text {
-  sold = with_rules(rules).sold_combinations()
+  sold = sold_combinations(with_rules(rules))
   sold.map(chosen => "{chosen[0]}{chosen[1]}{chosen[2]}").join(" ")
 }
 

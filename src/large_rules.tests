@@ -2,6 +2,7 @@
 // place, and has to finish within stet's limits on a test.
 import ./catalog { Entry, Rule, Selection }
 import ./product { Option }
+import ./sold_search { sold_combinations }
 
 fn numbers(count: Size) -> List<Text> { List.filled_by(count, at => "{at}") }
 
@@ -19,8 +20,8 @@ fn sold_count(sizes: [(Text, Size)], take rules: List<Rule>) -> Int {
   var options = listed[first..] + listed[..first]
   if each(false, true) { options.reverse() }
 
-  Entry { id: "sofa", revision: "A", options, rules, views: [] }.to_product()
-    .sold_combinations().size
+  entry = Entry { id: "sofa", revision: "A", options, rules, views: [] }
+  sold_combinations(entry.to_product()).size
 }
 
 const parts: List<Text> = ["body", "seat", "back", "arms", "pillows", "piping"]

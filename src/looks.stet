@@ -1,5 +1,6 @@
 // Groups a product's combinations by how they look in each view. One picture serves a whole group.
 import ./product { Combination, Product, is_sold, lists_all_sold }
+import ./sold_search { sold_combinations }
 
 // All that a picture reveals: its view, and a value for each of the options that the view shows.
 pub data Look { view: Size, values: List<Size> }
@@ -105,7 +106,7 @@ pub fn looks_of(product: Product) -> Looks {
     }
   }
 
-  sold = product.sold_combinations()
+  sold = sold_combinations(product)
   var groups = Map<Look, Group>()
   for view in 0..product.views.size { add_view(edit groups, product, view, sold) }
 

@@ -1,6 +1,5 @@
 // A product, its option rules, and the combinations that those leave on sale. Options and their
 // values are referred to by position, since a product can have millions of combinations.
-import ./outlooks { Move, Outlook, Rulebook }
 
 pub data Option { name: Text, values: List<Text> }
 
@@ -70,7 +69,7 @@ pub spec fn is_combination_of(product: Product, combination: [Size]) -> Bool {
 }
 
 // Each choice so far is one of its option's values.
-spec fn is_offered(product: Product, choices: [Size]) -> Bool {
+pub spec fn is_offered(product: Product, choices: [Size]) -> Bool {
   choices.size <= product.options.size
     and every option, value in choices { value < product.options[option].values.size }
 }
@@ -106,87 +105,4 @@ pub spec fn lists_all_sold(product: Product, list: [Combination]) -> Bool {
     and every combination: Combination {
       if is_sold(product, combination) { list.has(combination) }
     }
-}
-
-// The ways to choose the first few options, and the position of each one's outlook.
-data Starts { choices: List<Combination> = [], outlooks: List<Size> = [] }
-
-spec fn Starts.has(self, start: [Size], outlook: Size) -> Bool {
-  any at, each in @choices { each == start and @outlooks.get(at) == outlook }
-}
-
-spec fn Starts.leads_to(self, moves: [List<Move>], longer: [Size], next: Size) -> Bool {
-  any at, start in @choices {
-    @outlooks.get(at) is some(outlook)
-      and moves.get(outlook) is some(listed)
-      and any move in listed { longer == start + [move.value] and next == move.next }
-  }
-}
-
-// They're the first `count` choices of everything that's sold, and their outlooks tell what is.
-spec fn Starts.cover(self, rules: Rulebook, outlooks: [Outlook], count: Size) -> Bool {
-  @outlooks.size == @choices.size
-    and count <= rules.product.options.size
-    and @choices.all_distinct(start => start)
-    and (every at in @outlooks { at < outlooks.size })
-    and (every start in @choices { start.size == count and is_offered(rules.product, start) })
-    and every combination: Combination {
-      if is_combination_of(rules.product, combination) {
-        is_sold(rules.product, combination) == any at, start in @choices {
-          start == combination[..count]
-            and rules.passes(outlooks[@outlooks[at]], combination, count)
-        }
-      }
-    }
-}
-
-// Continues each start with each of its outlook's moves.
-fn Starts.continued(self, moves: [List<Move>]) -> Starts {
-  proved require @outlooks.size == @choices.size and every at in @outlooks { at < moves.size }
-  proved require @choices.all_distinct(start => start)
-    and every start in @choices { start.size == @choices[0].size }
-  proved require every each in moves { each.all_distinct(move => move.value) }
-  claim result.outlooks.size == result.choices.size and result.choices.all_distinct(start => start)
-  claim every at, longer in result.choices { @leads_to(moves, longer, result.outlooks[at]) }
-  claim every at, start in @choices {
-    every move in moves[@outlooks[at]] { result.has(start + [move.value], move.next) }
-  }
-
-  var continued = Starts {}
-  for at, start in @choices {
-    listed = moves[@outlooks[at]]
-    for done, move in listed {
-      invariant every earlier in continued.choices {
-        earlier.size == start.size + 1
-          and (@choices[..at].has(earlier[..start.size])
-            or earlier[..start.size] == start
-              and listed[..done].any(each => each.value == earlier[start.size]))
-      }
-
-      continued.choices.push(start + [move.value])
-      continued.outlooks.push(move.next)
-    }
-  }
-
-  continued
-}
-
-// Returns them in the catalog's order. A choice is dropped as soon as it breaks a rule or leaves a
-// later option with no value, so the combinations that begin with it are never built.
-pub fn Product.sold_combinations(self) -> List<Combination> {
-  claim lists_all_sold(self, result)
-
-  if @exclusions.any(exclusion => exclusion.conditions.is_empty()) { return [] }
-  rules = Rulebook(self)
-  var outlooks: List<Outlook> = [rules.first_outlook()]
-  var starts = Starts { choices: [[]], outlooks: [0] }
-  for option in 0..@options.size {
-    invariant starts.cover(rules, outlooks, option)
-
-    step = rules.step(outlooks, option)
-    starts = starts.continued(step.moves)
-    outlooks = take step.outlooks
-  }
-
-  take starts.choices
 }

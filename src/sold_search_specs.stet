@@ -1,5 +1,5 @@
 // What outlooks, effects and moves mean, for a whole combination.
-part of outlooks
+part of sold_search
 
 // The exclusion names some of the options from `from` on, and the combination meets it in those.
 spec fn meets_rest(combination: [Size], exclusion: Exclusion, from: Int) -> Bool {
@@ -56,7 +56,7 @@ spec fn is_waiting(exclusion: Exclusion, from: Int) -> Bool {
 }
 
 // The combination is sold, if its options before `from` have this outlook.
-pub spec fn Rulebook.passes(self, outlook: Outlook, combination: [Size], from: Int) -> Bool {
+spec fn Rulebook.passes(self, outlook: Outlook, combination: [Size], from: Int) -> Bool {
   @allows(outlook, combination, from) and every exclusion in @product.exclusions {
     not (is_waiting(exclusion, from) and meets_all(combination, exclusion.conditions))
   }
@@ -68,7 +68,7 @@ spec fn is_alike(one: Outlook, other: Outlook) -> Bool {
 }
 
 // They have different values, and each leads to one of the outlooks.
-pub spec fn are_moves(moves: [Move], option: Option, outlooks: [Outlook]) -> Bool {
+spec fn are_moves(moves: [Move], option: Option, outlooks: [Outlook]) -> Bool {
   moves.all_distinct(move => move.value) and every move in moves {
     move.value < option.values.size and move.next < outlooks.size
   }
@@ -91,7 +91,7 @@ spec fn Rulebook.has_move_for(
 
 // A combination passes an outlook exactly when it has one of its moves, and passes where that
 // leads.
-pub spec fn Rulebook.is_step(self, step: Step, outlooks: [Outlook], option: Size) -> Bool {
+spec fn Rulebook.is_step(self, step: Step, outlooks: [Outlook], option: Size) -> Bool {
   option < @product.options.size
     and step.moves.size == outlooks.size
     and every at, moves in step.moves {
@@ -101,6 +101,35 @@ pub spec fn Rulebook.is_step(self, step: Step, outlooks: [Outlook], option: Size
             move.value == combination[option]
               and @passes(step.outlooks[move.next], combination, option + 1)
           }
+        }
+      }
+    }
+}
+
+spec fn Starts.has(self, start: [Size], outlook: Size) -> Bool {
+  any at, each in @choices { each == start and @outlooks.get(at) == outlook }
+}
+
+spec fn Starts.leads_to(self, moves: [List<Move>], longer: [Size], next: Size) -> Bool {
+  any at, start in @choices {
+    @outlooks.get(at) is some(outlook)
+      and moves.get(outlook) is some(listed)
+      and any move in listed { longer == start + [move.value] and next == move.next }
+  }
+}
+
+// They're the first `count` choices of everything that's sold, and their outlooks tell what is.
+spec fn Starts.cover(self, rules: Rulebook, outlooks: [Outlook], count: Size) -> Bool {
+  @outlooks.size == @choices.size
+    and count <= rules.product.options.size
+    and @choices.all_distinct(start => start)
+    and (every at in @outlooks { at < outlooks.size })
+    and (every start in @choices { start.size == count and is_offered(rules.product, start) })
+    and every combination: Combination {
+      if is_combination_of(rules.product, combination) {
+        is_sold(rules.product, combination) == any at, start in @choices {
+          start == combination[..count]
+            and rules.passes(outlooks[@outlooks[at]], combination, count)
         }
       }
     }

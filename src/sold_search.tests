@@ -1,24 +1,25 @@
 import ./fixtures { exclusion, sofa }
+import ./product { Condition }
 
 test "a rule removes just the combinations that meet all of its conditions" {
-  expect sofa().sold_combinations()
+  expect sold_combinations(sofa())
     == [[0, 0, 0], [0, 0, 1], [1, 0, 0], [1, 0, 1], [1, 1, 0], [1, 1, 1]]
 }
 
 test "a product with no options is sold in one way" {
   stool = Product { ..sofa(), options: [], exclusions: [], views: [] }
-  expect stool.sold_combinations() == [[]]
+  expect sold_combinations(stool) == [[]]
 }
 
 test "the rules may leave nothing on sale" {
   withdrawn = Product { ..sofa(), exclusions: [exclusion([(1, 0)]), exclusion([(1, 1)])] }
-  expect withdrawn.sold_combinations().is_empty()
+  expect sold_combinations(withdrawn).is_empty()
 }
 
 test "sixty options are no trouble if the rules leave few combinations" {
   options = List.filled_by(60, at => Option { name: "extra {at}", values: ["no", "yes"] })
   exclusions = List.filled_by(60, at => exclusion([(at, 1)]))
-  expect Product { ..sofa(), options, exclusions }.sold_combinations().size == 1
+  expect sold_combinations(Product { ..sofa(), options, exclusions }).size == 1
 }
 
 fn numbered(name: Str, count: Size) -> Option {
@@ -39,11 +40,11 @@ test "a scheme that decides four fabrics is no trouble when it's listed last" {
     }
   }
 
-  expect Product { ..sofa(), options, exclusions }.sold_combinations().size == 100
+  expect sold_combinations(Product { ..sofa(), options, exclusions }).size == 100
 }
 
 test "a rule for each fabric isn't tried on every combination" {
   options: List<Option> = [numbered("fabric", 20_000), numbered("legs", 10), numbered("size", 2)]
   exclusions = List.filled_by(20_000, fabric => exclusion([(0, fabric), (1, fabric % 10)]))
-  expect Product { ..sofa(), options, exclusions }.sold_combinations().size == 360_000
+  expect sold_combinations(Product { ..sofa(), options, exclusions }).size == 360_000
 }

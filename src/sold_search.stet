@@ -1,23 +1,24 @@
 // An outlook is what the choices so far mean for the options that are still to be chosen. Millions
 // of ways to choose may share a few outlooks, and the rules are only applied once for each of
 // those.
-part outlooks_specs
+part sold_search_specs
 
 import bitset { BitSet }
 import ./product {
-  Combination, Exclusion, Option, Product, is_combination_of, is_sold, meets, meets_all,
+  Combination, Exclusion, Option, Product, is_combination_of, is_offered, is_sold, lists_all_sold,
+  meets, meets_all,
 }
 
 // `open` has the numbers of the later values that aren't ruled out yet. `watched` has the positions
 // of the exclusions that are met so far, and that still depend on two options or more.
-pub type Outlook { open: BitSet, watched: List<Size> }
+type Outlook { open: BitSet, watched: List<Size> }
 
 // What some exclusions add to an outlook, once they're met so far.
 type Effect { closed: BitSet = BitSet.new(), watched: List<Size> = [] }
 
 // It numbers all of a product's values, each option's from its base. The last option's come first,
 // so that the sets get shorter as options are chosen.
-pub type Rulebook { pub readonly product: read Product, bases: List<Size> }
+type Rulebook { product: read Product, bases: List<Size> }
   claim @bases.size == @product.options.size
   claim every option, base in @bases {
     every later in option + 1..@bases.size {
@@ -25,7 +26,7 @@ pub type Rulebook { pub readonly product: read Product, bases: List<Size> }
     }
   }
 
-pub fn Rulebook.new(product: Product) -> Rulebook {
+fn Rulebook.new(product: Product) -> Rulebook {
   claim identical(result.product, product)
 
   var bases = List.filled(product.options.size, Size(0)), count: Size = 0
@@ -151,7 +152,7 @@ fn Rulebook.is_dead_end(self, outlook: Outlook, from: Size) -> Bool {
 }
 
 // The outlook before anything is chosen.
-pub fn Rulebook.first_outlook(self) -> Outlook {
+fn Rulebook.first_outlook(self) -> Outlook {
   proved require every exclusion in @product.exclusions { exclusion.conditions.size > 0 }
   claim every combination: Combination {
     if is_combination_of(@product, combination) {
@@ -198,10 +199,10 @@ fn Outlooks.position_of(edit self, take outlook: Outlook) -> Size {
 }
 
 // A value to choose, and the position of the outlook that it leads to.
-pub data Move { value: Size, next: Size }
+data Move { value: Size, next: Size }
 
 // `moves` has a list for each outlook before the option, and `outlooks` are those after it.
-pub data Step { moves: List<List<Move>>, outlooks: List<Outlook> }
+data Step { moves: List<List<Move>>, outlooks: List<Outlook> }
 
 // `begun` has the effects of the exclusions whose first option this is.
 fn Rulebook.moves_from(
@@ -279,7 +280,7 @@ fn Rulebook.moves_from(
 
 // Each outlook's moves are in the order of the option's values, and leave each later option a
 // value.
-pub fn Rulebook.step(self, outlooks: [Outlook], option: Size) -> Step {
+fn Rulebook.step(self, outlooks: [Outlook], option: Size) -> Step {
   proved require option < @product.options.size
   claim @is_step(result, outlooks, option)
 
@@ -316,4 +317,58 @@ pub fn Rulebook.step(self, outlooks: [Outlook], option: Size) -> Step {
   }
 
   Step { moves, outlooks: take after.list }
+}
+
+// The ways to choose the first few options, and the position of each one's outlook.
+data Starts { choices: List<Combination> = [], outlooks: List<Size> = [] }
+
+// Continues each start with each of its outlook's moves.
+fn Starts.continued(self, moves: [List<Move>]) -> Starts {
+  proved require @outlooks.size == @choices.size and every at in @outlooks { at < moves.size }
+  proved require @choices.all_distinct(start => start)
+    and every start in @choices { start.size == @choices[0].size }
+  proved require every each in moves { each.all_distinct(move => move.value) }
+  claim result.outlooks.size == result.choices.size and result.choices.all_distinct(start => start)
+  claim every at, longer in result.choices { @leads_to(moves, longer, result.outlooks[at]) }
+  claim every at, start in @choices {
+    every move in moves[@outlooks[at]] { result.has(start + [move.value], move.next) }
+  }
+
+  var continued = Starts {}
+  for at, start in @choices {
+    listed = moves[@outlooks[at]]
+    for done, move in listed {
+      invariant every earlier in continued.choices {
+        earlier.size == start.size + 1
+          and (@choices[..at].has(earlier[..start.size])
+            or earlier[..start.size] == start
+              and listed[..done].any(each => each.value == earlier[start.size]))
+      }
+
+      continued.choices.push(start + [move.value])
+      continued.outlooks.push(move.next)
+    }
+  }
+
+  continued
+}
+
+// Returns them in the catalog's order. A choice is dropped as soon as it breaks a rule or leaves a
+// later option with no value, so the combinations that begin with it are never built.
+pub fn sold_combinations(product: Product) -> List<Combination> {
+  claim lists_all_sold(product, result)
+
+  if product.exclusions.any(exclusion => exclusion.conditions.is_empty()) { return [] }
+  rules = Rulebook(product)
+  var outlooks: List<Outlook> = [rules.first_outlook()]
+  var starts = Starts { choices: [[]], outlooks: [0] }
+  for option in 0..product.options.size {
+    invariant starts.cover(rules, outlooks, option)
+
+    step = rules.step(outlooks, option)
+    starts = starts.continued(step.moves)
+    outlooks = take step.outlooks
+  }
+
+  take starts.choices
 }
