@@ -1,6 +1,32 @@
-// An outlook is what the choices so far mean for the options that are still to be chosen. Millions
-// of ways to choose may share a few outlooks, and the rules are only applied once for each of
-// those.
+// Lists the combinations that a product sells, by choosing one option at a time.
+//
+// A *start* is a way to choose the first few options. Its *outlook* is what that means for the
+// options that are still to be chosen. Millions of starts may share a few outlooks, so the rules
+// are applied once for each outlook, to find its *moves*: the values that may be chosen next, and
+// the outlook that each leads to. Every start is then continued by its outlook's moves.
+//
+// An exclusion that names several options is *waiting*, and in no outlook, until the first of them
+// is chosen. If that choice meets it, it has an *effect* on the outlook. While it has two options
+// or more to come, it's *watched*. With just one, it *closes* those of that option's values that
+// would meet it. An exclusion that names only one option closes its values from the outset.
+//
+// Say that a sofa has a fabric, legs and a layout, and that A excludes velvet on steel, and B
+// excludes a corner in leather on oak. Both are waiting at first.
+//
+//   Starts           Their outlook                    Its moves
+//   (nothing yet)    all is open                      linen, velvet, leather
+//
+//   linen            all is open                      oak, steel
+//   velvet           A has closed steel               oak
+//   leather          all is open, and B is watched    oak, steel
+//
+//   linen, oak       all is open                      straight, corner
+//   linen, steel       (the same one)
+//   velvet, oak        (the same one)
+//   leather, steel     (the same one)
+//   leather, oak     B has closed corner              straight
+//
+// So the last five starts need just two outlooks, and their moves give the nine that are sold.
 part sold_search_specs
 
 import bitset { BitSet }
@@ -8,6 +34,68 @@ import ./product {
   Combination, Exclusion, Option, Product, is_combination_of, is_offered, is_sold, lists_all_sold,
   meets, meets_all,
 }
+
+// Returns them in the catalog's order. A choice is dropped as soon as it breaks a rule or leaves a
+// later option with no value, so the combinations that begin with it are never built.
+pub fn sold_combinations(product: Product) -> List<Combination> {
+  claim lists_all_sold(product, result)
+
+  if product.exclusions.any(exclusion => exclusion.conditions.is_empty()) { return [] }
+  rules = Rulebook(product)
+  var outlooks: List<Outlook> = [rules.first_outlook()]
+  var starts = Starts { choices: [[]], outlook_ids: [0] }
+  for option in 0..product.options.size {
+    invariant starts.cover(rules, outlooks, option)
+
+    step = rules.step(outlooks, option)
+    starts = starts.continued(step.moves)
+    outlooks = take step.outlooks
+  }
+
+  take starts.choices
+}
+
+// Each start's choices, and at the same position its outlook. They're two lists so that the last
+// `choices` can be returned as it is. A list of pairs would have to be made into another of
+// millions.
+data Starts { choices: List<Combination> = [], outlook_ids: List<OutlookId> = [] }
+
+// Continues each start with each of its outlook's moves.
+fn Starts.continued(self, moves: [List<Move>]) -> Starts {
+  proved require @outlook_ids.size == @choices.size and every at in @outlook_ids { at < moves.size }
+  proved require @choices.all_distinct(start => start)
+    and every start in @choices { start.size == @choices[0].size }
+  proved require every each in moves { each.all_distinct(move => move.value) }
+  claim result.outlook_ids.size == result.choices.size
+    and result.choices.all_distinct(start => start)
+  claim every at, longer in result.choices { @leads_to(moves, longer, result.outlook_ids[at]) }
+  claim every at, start in @choices {
+    every move in moves[@outlook_ids[at]] { result.has(start + [move.value], move.next) }
+  }
+
+  var continued = Starts {}
+  for at, start in @choices {
+    listed = moves[@outlook_ids[at]]
+    for done, move in listed {
+      invariant every earlier in continued.choices {
+        earlier.size == start.size + 1
+          and (@choices[..at].has(earlier[..start.size])
+            or earlier[..start.size] == start
+              and listed[..done].any(each => each.value == earlier[start.size]))
+      }
+
+      continued.choices.push(start + [move.value])
+      continued.outlook_ids.push(move.next)
+    }
+  }
+
+  continued
+}
+
+// ## Outlooks, and the effects of exclusions on them
+
+// A position in the list of the outlooks that there are once some option is chosen.
+type OutlookId = Size
 
 // `open` has the numbers of the later values that aren't ruled out yet. `watched` has the positions
 // of the exclusions that are met so far, and that still depend on two options or more.
@@ -177,16 +265,24 @@ fn Rulebook.first_outlook(self) -> Outlook {
   outlook
 }
 
-// The different outlooks that there are once an option is chosen.
-type Outlooks { list: List<Outlook> = [], positions: Map<(List<u64>, List<Size>), Size> = Map() }
+// ## From one option's outlooks to the next's
 
-fn Outlooks.position_of(edit self, take outlook: Outlook) -> Size {
+// A value to choose, and the outlook that it leads to.
+data Move { value: Size, next: OutlookId }
+
+// `moves` has a list for each outlook before the option, and `outlooks` are those after it.
+data Step { moves: List<List<Move>>, outlooks: List<Outlook> }
+
+// Collects the different outlooks that there are once an option is chosen.
+type OutlookTable { list: List<Outlook> = [], ids: Map<(List<u64>, List<Size>), OutlookId> = Map() }
+
+fn OutlookTable.id_of(edit self, take outlook: Outlook) -> OutlookId {
   claim result < @list.size and is_alike(@list[result], old outlook)
   claim @list.size >= old @list.size
     and every at, known in old @list { identical(@list[at], known) }
 
   // Proofs know nothing of a set's key, so the outlook that it finds is compared too.
-  at = @positions.get_or_insert((copy outlook.open.key(), outlook.watched), @list.size)
+  at = @ids.get_or_insert((copy outlook.open.key(), outlook.watched), @list.size)
   if @list.get(at) is some(known)
       and known.watched == outlook.watched
       and known.open.has_all(outlook.open)
@@ -198,19 +294,14 @@ fn Outlooks.position_of(edit self, take outlook: Outlook) -> Size {
   @list.size - 1
 }
 
-// A value to choose, and the position of the outlook that it leads to.
-data Move { value: Size, next: Size }
-
-// `moves` has a list for each outlook before the option, and `outlooks` are those after it.
-data Step { moves: List<List<Move>>, outlooks: List<Outlook> }
-
-// `begun` has the effects of the exclusions whose first option this is.
+// `of_waiting` has the effects, by value, of the exclusions that were waiting for this option.
+// They're the same for every outlook, which the effects of those that it watches aren't.
 fn Rulebook.moves_from(
   self,
   outlook: Outlook,
   option: Size,
-  begun: Map<Size, Effect>,
-  edit after: Outlooks,
+  of_waiting: Map<Size, Effect>,
+  edit after: OutlookTable,
 ) -> List<Move> {
   proved require option < @product.options.size
   claim are_moves(result, @product.options[option], after.list)
@@ -219,12 +310,13 @@ fn Rulebook.moves_from(
   claim every combination: Combination {
     if is_combination_of(@product, combination) {
       @has_move_for(result, after.list, combination, option)
-        == (@allows(outlook, combination, option) and not @rules_out_by(begun, combination, option))
+        == (@allows(outlook, combination, option)
+          and not @rules_out_by(of_waiting, combination, option))
     }
   }
 
   base = @bases[option]
-  met = @effects_by_value(
+  of_watched = @effects_by_value(
     outlook.watched.filter(at => @product.exclusions[at].has_condition_on(option)),
     option,
   )
@@ -240,7 +332,7 @@ fn Rulebook.moves_from(
       @allows(outlook, combination, option)
         == (outlook.open.has(base + combination[option])
           and @allows(kept, combination, option + 1)
-          and not @rules_out_by(met, combination, option))
+          and not @rules_out_by(of_watched, combination, option))
     }
   }
 
@@ -253,26 +345,24 @@ fn Rulebook.moves_from(
         @has_move_for(moves, after.list, combination, option)
           == (combination[option] < value
             and @allows(outlook, combination, option)
-            and not @rules_out_by(begun, combination, option))
+            and not @rules_out_by(of_waiting, combination, option))
       }
     }
 
     if not outlook.open.has(base + value) { continue }
 
     var next = copy kept
-    if met.get(value) is some(effect) { next.apply(effect) }
-    if begun.get(value) is some(effect) { next.apply(effect) }
+    if of_watched.get(value) is some(effect) { next.apply(effect) }
+    if of_waiting.get(value) is some(effect) { next.apply(effect) }
     prove every combination: Combination {
       if is_combination_of(@product, combination) and combination[option] == value {
         @allows(next, combination, option + 1)
           == (@allows(outlook, combination, option)
-            and not @rules_out_by(begun, combination, option))
+            and not @rules_out_by(of_waiting, combination, option))
       }
     }
 
-    if not @is_dead_end(next, option + 1) {
-      moves.push(Move { value, next: after.position_of(next) })
-    }
+    if not @is_dead_end(next, option + 1) { moves.push(Move { value, next: after.id_of(next) }) }
   }
 
   moves
@@ -284,10 +374,10 @@ fn Rulebook.step(self, outlooks: [Outlook], option: Size) -> Step {
   proved require option < @product.options.size
   claim @is_step(result, outlooks, option)
 
-  var beginning = List<Size>()
+  var waiting_for_it = List<Size>()
   for at, exclusion in @product.exclusions {
     invariant every position: Size {
-      beginning.has(position)
+      waiting_for_it.has(position)
         == (position < at
           and is_waiting(@product.exclusions[position], option)
           and not is_waiting(@product.exclusions[position], option + 1))
@@ -296,79 +386,25 @@ fn Rulebook.step(self, outlooks: [Outlook], option: Size) -> Step {
     if exclusion.ties_options()
         and exclusion.has_condition_on(option)
         and exclusion.conditions.all(condition => condition.option >= option) {
-      beginning.push(at)
+      waiting_for_it.push(at)
     }
   }
 
-  begun = @effects_by_value(beginning, option)
-  var moves = List<List<Move>>(), after = Outlooks {}
+  of_waiting = @effects_by_value(waiting_for_it, option)
+  var moves = List<List<Move>>(), after = OutlookTable {}
   for done, outlook in outlooks {
     invariant moves.size == done and every at, each in moves {
       are_moves(each, @product.options[option], after.list) and every combination: Combination {
         if is_combination_of(@product, combination) {
           @has_move_for(each, after.list, combination, option)
             == (@allows(outlooks[at], combination, option)
-              and not @rules_out_by(begun, combination, option))
+              and not @rules_out_by(of_waiting, combination, option))
         }
       }
     }
 
-    moves.push(@moves_from(outlook, option, begun, edit after))
+    moves.push(@moves_from(outlook, option, of_waiting, edit after))
   }
 
   Step { moves, outlooks: take after.list }
-}
-
-// The ways to choose the first few options, and the position of each one's outlook.
-data Starts { choices: List<Combination> = [], outlooks: List<Size> = [] }
-
-// Continues each start with each of its outlook's moves.
-fn Starts.continued(self, moves: [List<Move>]) -> Starts {
-  proved require @outlooks.size == @choices.size and every at in @outlooks { at < moves.size }
-  proved require @choices.all_distinct(start => start)
-    and every start in @choices { start.size == @choices[0].size }
-  proved require every each in moves { each.all_distinct(move => move.value) }
-  claim result.outlooks.size == result.choices.size and result.choices.all_distinct(start => start)
-  claim every at, longer in result.choices { @leads_to(moves, longer, result.outlooks[at]) }
-  claim every at, start in @choices {
-    every move in moves[@outlooks[at]] { result.has(start + [move.value], move.next) }
-  }
-
-  var continued = Starts {}
-  for at, start in @choices {
-    listed = moves[@outlooks[at]]
-    for done, move in listed {
-      invariant every earlier in continued.choices {
-        earlier.size == start.size + 1
-          and (@choices[..at].has(earlier[..start.size])
-            or earlier[..start.size] == start
-              and listed[..done].any(each => each.value == earlier[start.size]))
-      }
-
-      continued.choices.push(start + [move.value])
-      continued.outlooks.push(move.next)
-    }
-  }
-
-  continued
-}
-
-// Returns them in the catalog's order. A choice is dropped as soon as it breaks a rule or leaves a
-// later option with no value, so the combinations that begin with it are never built.
-pub fn sold_combinations(product: Product) -> List<Combination> {
-  claim lists_all_sold(product, result)
-
-  if product.exclusions.any(exclusion => exclusion.conditions.is_empty()) { return [] }
-  rules = Rulebook(product)
-  var outlooks: List<Outlook> = [rules.first_outlook()]
-  var starts = Starts { choices: [[]], outlooks: [0] }
-  for option in 0..product.options.size {
-    invariant starts.cover(rules, outlooks, option)
-
-    step = rules.step(outlooks, option)
-    starts = starts.continued(step.moves)
-    outlooks = take step.outlooks
-  }
-
-  take starts.choices
 }

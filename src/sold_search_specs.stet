@@ -106,13 +106,13 @@ spec fn Rulebook.is_step(self, step: Step, outlooks: [Outlook], option: Size) ->
     }
 }
 
-spec fn Starts.has(self, start: [Size], outlook: Size) -> Bool {
-  any at, each in @choices { each == start and @outlooks.get(at) == outlook }
+spec fn Starts.has(self, start: [Size], outlook: OutlookId) -> Bool {
+  any at, each in @choices { each == start and @outlook_ids.get(at) == outlook }
 }
 
-spec fn Starts.leads_to(self, moves: [List<Move>], longer: [Size], next: Size) -> Bool {
+spec fn Starts.leads_to(self, moves: [List<Move>], longer: [Size], next: OutlookId) -> Bool {
   any at, start in @choices {
-    @outlooks.get(at) is some(outlook)
+    @outlook_ids.get(at) is some(outlook)
       and moves.get(outlook) is some(listed)
       and any move in listed { longer == start + [move.value] and next == move.next }
   }
@@ -120,16 +120,16 @@ spec fn Starts.leads_to(self, moves: [List<Move>], longer: [Size], next: Size) -
 
 // They're the first `count` choices of everything that's sold, and their outlooks tell what is.
 spec fn Starts.cover(self, rules: Rulebook, outlooks: [Outlook], count: Size) -> Bool {
-  @outlooks.size == @choices.size
+  @outlook_ids.size == @choices.size
     and count <= rules.product.options.size
     and @choices.all_distinct(start => start)
-    and (every at in @outlooks { at < outlooks.size })
+    and (every at in @outlook_ids { at < outlooks.size })
     and (every start in @choices { start.size == count and is_offered(rules.product, start) })
     and every combination: Combination {
       if is_combination_of(rules.product, combination) {
         is_sold(rules.product, combination) == any at, start in @choices {
           start == combination[..count]
-            and rules.passes(outlooks[@outlooks[at]], combination, count)
+            and rules.passes(outlooks[@outlook_ids[at]], combination, count)
         }
       }
     }
