@@ -30,7 +30,9 @@ test "a picture that's in the library isn't taken again" {
 test "nothing is built for optional views, or when nothing is sold" {
   expect plan_product([Gallery(Product { ..sofa(), views: [sofa().views[2]] })], 0, [], none)
     == ProductPlan { samples: [], builds: [], complete_now: 6 }
-  expect plan_product([Gallery(Product { ..sofa(), exclusions: [exclusion([])] })], 0, [], none)
+
+  withdrawn = Product { ..sofa(), exclusions: [exclusion([(1, 0)]), exclusion([(1, 1)])] }
+  expect plan_product([Gallery(withdrawn)], 0, [], none)
     == ProductPlan { samples: [], builds: [], complete_now: 0 }
 }
 

@@ -175,7 +175,7 @@ fn conditions_of(options: [Option], selection: Selection) -> List<Condition> {
   proved require has_unique_options(options)
   claim succeeds == is_valid_part(options, selection)
   claim if succeeds {
-    every condition in result { condition.option < options.size }
+    result.size > 0 and every condition in result { condition.option < options.size }
   }
 
   claim if succeeds {

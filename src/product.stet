@@ -11,8 +11,9 @@ pub type Combination = List<Size>
 // A combination meets this if its choice for the option is one of the values.
 pub data Condition { option: Size, values: Set<Size> }
 
-// A combination that meets all of the conditions isn't sold.
-pub data Exclusion { conditions: List<Condition> }
+// A combination that meets all of the conditions isn't sold. There's at least one, since the
+// catalog is refused if a rule names no option.
+pub data Exclusion { conditions: List<Condition> } where conditions.size > 0
 
 pub fn Exclusion.has_condition_on(self, option: Size) -> Bool {
   @conditions.any(condition => condition.option == option)

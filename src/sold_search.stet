@@ -36,11 +36,10 @@ import ./product {
 }
 
 // Returns them in the catalog's order. A choice is dropped as soon as it breaks a rule or leaves a
-// later option with no value, so the combinations that begin with it are never built.
+// later option with no value, so the combinations that begin with it are never tried.
 pub fn sold_combinations(product: Product) -> List<Combination> {
   claim lists_all_sold(product, result)
 
-  if product.exclusions.any(exclusion => exclusion.conditions.is_empty()) { return [] }
   rules = Rulebook(product)
   var outlooks: List<Outlook> = [rules.first_outlook()]
   var starts = Starts { choices: [[]], outlook_ids: [0] }
@@ -56,8 +55,7 @@ pub fn sold_combinations(product: Product) -> List<Combination> {
 }
 
 // Each start's choices, and at the same position its outlook. They're two lists so that the last
-// `choices` can be returned as it is. A list of pairs would have to be made into another of
-// millions.
+// `choices` can be returned as it is, without making a second list of millions.
 data Starts { choices: List<Combination> = [], outlook_ids: List<OutlookId> = [] }
 
 // Continues each start with each of its outlook's moves.
@@ -241,7 +239,6 @@ fn Rulebook.is_dead_end(self, outlook: Outlook, from: Size) -> Bool {
 
 // The outlook before anything is chosen.
 fn Rulebook.first_outlook(self) -> Outlook {
-  proved require every exclusion in @product.exclusions { exclusion.conditions.size > 0 }
   claim every combination: Combination {
     if is_combination_of(@product, combination) {
       @passes(result, combination, 0) == is_sold(@product, combination)
