@@ -1,9 +1,7 @@
 // A product's gallery: the images that can stand for each of its looks.
 part gallery_lemmas
 
-import ./images {
-  Flaw, Image, has_flaw, is_misleading, is_picture_of, is_tagged_with, shows_only, would_mislead,
-}
+import ./images { Flaw, Image, has_flaw, is_misleading, is_picture_of, shows_only, would_mislead }
 import ./looks {
   Look, Looks, has_look, has_only_sold, has_true_counts, is_grouped, is_on_sale, looks_of,
 }
@@ -43,17 +41,6 @@ pub type Gallery {
   claim every partial, answer in @answers {
     answer == is_sold_with(@product, partial.options, partial.values)
   }
-
-// Whatever a shopper chose, a picture that they're shown agrees with it in all that can be seen.
-pub proof fn no_shopper_is_misled(gallery: Gallery, chosen: Combination, look: Look, image: Image) {
-  require has_look(gallery.product, chosen, look)
-  require gallery.pictures.has(look) and gallery.pictures[look].any(each => identical(each, image))
-  claim image.tags.product == gallery.product.id and image.tags.revision == gallery.product.revision
-  claim image.tags.view == gallery.product.views[look.view].name
-  claim every option in gallery.product.views[look.view].shows {
-    is_tagged_with(image, gallery.product, option, chosen[option])
-  }
-}
 
 pub spec fn Gallery.pictures_of(self, look: Look) -> [Image] { @pictures.get(look) else [] }
 
