@@ -1,7 +1,8 @@
 // A product's gallery: the images that can stand for each of its looks.
 part gallery_lemmas
 
-import ./images { Flaw, Image, has_flaw, is_misleading, is_picture_of, shows_only, would_mislead }
+import ./flaws { Flaw, has_flaw, is_misleading, would_mislead }
+import ./images { Image, is_picture_of, shows_only }
 import ./looks {
   Look, Looks, has_look, has_only_sold, has_true_counts, is_grouped, is_on_sale, looks_of,
 }

@@ -1,8 +1,8 @@
 // The report and the plan for a storefront or another program to read.
 import json { Json }
 import ./builds { Piece }
+import ./flaws { is_misleading }
 import ./gallery { Assignment, Gallery, Rejection }
-import ./images { is_misleading }
 import ./plan { Plan }
 import ./shooting { Shot }
 

@@ -1,8 +1,8 @@
 // The report and the plan for people to read. Each is passed on a line at a time, since it can be
 // very long.
 import ./builds { Piece }
+import ./flaws { is_misleading }
 import ./gallery { Assignment, Gallery, Rejection }
-import ./images { is_misleading }
 import ./looks { Look }
 import ./plan { Plan, Tally, taken_on }
 import ./product { Product }
