@@ -1,36 +1,20 @@
 // A product's gallery: the images that can stand for each of its looks.
 part gallery_lemmas
 
-import ./flaws { Flaw, has_flaw, is_misleading, would_mislead }
-import ./images { Image, is_picture_of, shows_only }
-import ./looks {
-  Look, Looks, has_look, has_only_sold, has_true_counts, is_grouped, is_on_sale, looks_of,
-}
-import ./partial_looks { PartialLook, index_view, is_index_of, is_sold_with }
-import ./product { Combination, Product, has_unique_names, is_sold }
-import ./combination_index { CombinationIndex }
+import ./flaws { Flaw, has_flaw, is_misleading, usable_look, would_mislead }
+import ./images { Image, is_picture_of, stands_for }
+import ./looks { Look, Looks, are_looks_of, has_true_counts, looks_of }
+import ./partial_looks { SaleCache }
+import ./product { Product, has_unique_names }
 
 pub type Gallery {
   pub readonly product: Product,
   pub readonly looks: Looks,
   pub readonly pictures: Map<Look, List<Image>> = Map(),
-
-  // A view is only indexed once one of its images turns out to need a tag.
-  indexes: Map<Size, CombinationIndex> = Map(),
-
-  // Whether each is sold, since thousands of images may have the same few tags.
-  answers: Map<PartialLook, Bool> = Map(),
 }
   claim has_unique_names(@product)
-  claim has_only_sold(@product, @looks.groups)
+  claim are_looks_of(@product, @looks)
   claim has_true_counts(@product, @looks)
-  claim every combination: Combination {
-    if is_sold(@product, combination) {
-      every view in 0..@product.views.size {
-        is_grouped(@product, @looks.groups, view, combination)
-      }
-    }
-  }
   claim every look, assigned in @pictures { @looks.groups.has(look) and assigned.size > 0 }
   claim every look, assigned in @pictures {
     every image in assigned { is_picture_of(image, @product, look) }
@@ -38,17 +22,8 @@ pub type Gallery {
   claim every _, assigned in @pictures {
     every image in assigned { image.url != "" }
   }
-  claim every view, index in @indexes { is_index_of(@product, view, index) }
-  claim every partial, answer in @answers {
-    answer == is_sold_with(@product, partial.options, partial.values)
-  }
 
 pub spec fn Gallery.pictures_of(self, look: Look) -> [Image] { @pictures.get(look) else [] }
-
-// The image has an address, and shows a look that something on sale has.
-pub spec fn stands_for(image: Image, product: Product, look: Look) -> Bool {
-  image.url != "" and shows_only(image, product, look) and is_on_sale(product, look)
-}
 
 pub spec fn is_usable(image: Image, products: [Product]) -> Bool {
   any product in products {
@@ -73,52 +48,11 @@ pub fn Gallery.new(product: Product) -> Gallery {
   Gallery { product, looks: looks_of(product) }
 }
 
-fn Gallery.sells(edit self, partial: PartialLook) -> Bool {
-  proved require partial.view < @product.views.size
-  proved require every option in partial.options { @product.views[partial.view].shows.has(option) }
-  claim result == is_sold_with(@product, partial.options, partial.values)
-  claim identical(@product, old @product) and identical(@pictures, old @pictures)
-
-  if @answers.get(partial) is some(known) { return known }
-  if not @indexes.has(partial.view) {
-    @indexes[partial.view] = index_view(@product, @looks, partial.view)
-  }
-
-  answer = @indexes[partial.view].finds(partial.options, partial.values)
-  @answers[partial] = answer
-  answer
-}
-
-// Fails with a Flaw if the image can't stand for anything that's sold. A flaw that would mislead
-// shoppers comes before one that only needs a tag, and that comes before a missing address.
-pub fn Gallery.add(edit self, image: Image) {
-  claim succeeds == any look: Look { stands_for(image, @product, look) }
+fn Gallery.add(edit self, look: Look, image: Image) {
+  proved require @looks.groups.has(look)
+  proved require every other: Look { stands_for(image, @product, other) == (other == look) }
   claim is_updated(old self, self, image)
-  claim if fails Flaw(flaw) { has_flaw(image, @product, flaw) }
-  claim if fails Flaw(flaw) and image.tags.product == @product.id {
-    is_misleading(flaw) == would_mislead(image, @product)
-  }
 
-  look = image.look(@product) catch flaw {
-    if not is_misleading(flaw)
-        and image.partial_look(@product) is some(partial)
-        and not @sells(partial) {
-      fail Flaw.unsold_combination
-    }
-
-    fail flaw
-  }
-
-  prove every other: Look {
-    if shows_only(image, @product, other) and is_on_sale(@product, other) {
-      other == look and @looks.groups.has(look)
-    }
-  } by {
-    sold_look_is_grouped(self, other)
-  }
-
-  if not @looks.groups.has(look) { fail Flaw.unsold_combination }
-  if image.url.is_empty() { fail Flaw.no_url }
   @pictures.get_or_insert(look, []).push(image)
 }
 
@@ -198,14 +132,25 @@ pub spec fn are_rejections_of(
   ) and every rejection in rejections { is_true_reason(rejection.flaw, rejection.image, products) }
 }
 
-// Adds the image to its product's gallery.
-fn place(edit galleries: List<Gallery>, positions: Map<Text, Size>, image: Image) {
+spec fn are_caches_for(caches: [SaleCache], galleries: [Gallery]) -> Bool {
+  caches.size == galleries.size
+    and every at, cache in caches { cache.is_for(galleries[at].product) }
+}
+
+// Adds the image to its product's gallery, or fails with its Flaw.
+fn place(
+  edit galleries: List<Gallery>,
+  edit caches: List<SaleCache>,
+  positions: Map<Text, Size>,
+  image: Image,
+) {
   proved require every at, gallery in galleries { positions.get(gallery.product.id) == at }
   proved require every id, at in positions {
     at < galleries.size and galleries[at].product.id == id
   }
 
-  claim galleries.size == old galleries.size
+  proved require are_caches_for(caches, galleries)
+  claim galleries.size == old galleries.size and are_caches_for(caches, galleries)
   claim if fails Flaw(flaw) {
     is_true_reason(flaw, image, (old galleries).map(gallery => gallery.product))
   }
@@ -218,7 +163,8 @@ fn place(edit galleries: List<Gallery>, positions: Map<Text, Size>, image: Image
 
   id = image.tags.product else fail Flaw.missing_tag("product")
   at = positions.get(id) else fail Flaw.unknown_product(id)
-  galleries[at].add(image)
+  look = usable_look(image, galleries[at].product, galleries[at].looks, edit caches[at])
+  galleries[at].add(look, image)
 }
 
 // Puts each image in its product's gallery, or else among the rejections.
@@ -236,7 +182,9 @@ pub fn assign(products: [Product], library: [Image]) -> Assignment {
   }
 
   var galleries = products.map(each => Gallery(each)), rejections = List<Rejection>()
+  var caches = products.map(_ => SaleCache())
   for done, image in library {
+    invariant are_caches_for(caches, galleries)
     invariant are_galleries_of(galleries, products, library[..done])
     invariant identical(
       rejections.map(rejection => rejection.image),
@@ -245,7 +193,7 @@ pub fn assign(products: [Product], library: [Image]) -> Assignment {
 
     spec before = galleries
     prove identical(before.map(gallery => gallery.product), products)
-    place(edit galleries, positions, image) catch flaw {
+    place(edit galleries, edit caches, positions, image) catch flaw {
       rejections.push(Rejection { image, flaw })
     }
 

@@ -1,14 +1,6 @@
 // Steps in the proofs of gallery.stet.
 part of gallery
 
-proof fn sold_look_is_grouped(gallery: Gallery, look: Look) {
-  claim every combination: Combination {
-    if is_sold(gallery.product, combination) and has_look(gallery.product, combination, look) {
-      gallery.looks.groups.has(look)
-    }
-  }
-}
-
 proof fn one_more_image(
   before: [Gallery],
   after: [Gallery],

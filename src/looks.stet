@@ -39,6 +39,24 @@ pub spec fn is_grouped(
   any look, _ in groups { look.view == view and has_look(product, combination, look) }
 }
 
+// There's a group for each look that's on sale, and for no other.
+pub spec fn are_looks_of(product: Product, looks: Looks) -> Bool {
+  has_only_sold(product, looks.groups) and every combination: Combination {
+    if is_sold(product, combination) {
+      every view in 0..product.views.size { is_grouped(product, looks.groups, view, combination) }
+    }
+  }
+}
+
+pub proof fn sold_look_is_grouped(product: Product, looks: Looks, look: Look) {
+  require are_looks_of(product, looks)
+  claim every combination: Combination {
+    if is_sold(product, combination) and has_look(product, combination, look) {
+      looks.groups.has(look)
+    }
+  }
+}
+
 pub spec fn count_with_look(product: Product, combinations: [Combination], look: Look) -> Int {
   combinations.count(combination => has_look(product, combination, look))
 }
@@ -99,12 +117,7 @@ fn add_view(edit groups: Map<Look, Group>, product: Product, view: Size, sold: [
 }
 
 pub fn looks_of(product: Product) -> Looks {
-  claim has_only_sold(product, result.groups) and has_true_counts(product, result)
-  claim every combination: Combination {
-    if is_sold(product, combination) {
-      every view in 0..product.views.size { is_grouped(product, result.groups, view, combination) }
-    }
-  }
+  claim are_looks_of(product, result) and has_true_counts(product, result)
 
   sold = sold_combinations(product)
   var groups = Map<Look, Group>()

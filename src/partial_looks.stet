@@ -1,7 +1,7 @@
 // Whether anything on sale looks like a picture that's only tagged with some of what it shows.
-import ./looks { Look, Looks, has_look, has_only_sold, is_grouped }
-import ./product { Combination, Product, is_sold }
 import ./combination_index { CombinationIndex }
+import ./looks { Look, Looks, are_looks_of, has_look }
+import ./product { Combination, Product, is_sold }
 
 // A view, some of the options that it shows, and a value for each of those.
 pub data PartialLook { view: Size, options: List<Size>, values: List<Size> }
@@ -17,8 +17,42 @@ pub spec fn is_sold_with(product: Product, options: [Size], values: [Size]) -> B
   }
 }
 
+// What has been worked out so far about one product's partial looks.
+pub type SaleCache {
+  // A view is only indexed once one of its images turns out to lack a tag.
+  indexes: Map<Size, CombinationIndex> = Map(),
+
+  // Whether each is on sale, since thousands of images may have the same few tags.
+  answers: Map<PartialLook, Bool> = Map(),
+}
+
+pub fn SaleCache.new() -> SaleCache { SaleCache {} }
+
+pub spec fn SaleCache.is_for(self, product: Product) -> Bool {
+  (every view, index in @indexes { is_index_of(product, view, index) })
+    and every partial, answer in @answers {
+      answer == is_sold_with(product, partial.options, partial.values)
+    }
+}
+
+// Whether anything that's sold has these values.
+pub fn PartialLook.is_on_sale(self, product: Product, looks: Looks, edit cache: SaleCache) -> Bool {
+  proved require @view < product.views.size and are_looks_of(product, looks)
+  proved require every option in @options { product.views[@view].shows.has(option) }
+  proved require cache.is_for(product)
+  claim cache.is_for(product)
+  claim result == is_sold_with(product, @options, @values)
+
+  if cache.answers.get(self) is some(known) { return known }
+  if not cache.indexes.has(@view) { cache.indexes[@view] = index_view(product, looks, @view) }
+
+  answer = cache.indexes[@view].finds(@options, @values)
+  cache.answers[self] = answer
+  answer
+}
+
 // It tells which values are sold together, for any of the options that the view shows.
-pub spec fn is_index_of(product: Product, view: Size, index: CombinationIndex) -> Bool {
+spec fn is_index_of(product: Product, view: Size, index: CombinationIndex) -> Bool {
   view < product.views.size and every options: List<Size> {
     every values: List<Size> {
       if every option in options { product.views[view].shows.has(option) } {
@@ -29,12 +63,8 @@ pub spec fn is_index_of(product: Product, view: Size, index: CombinationIndex) -
 }
 
 // A combination has the same visible values as the first of its group, so only those are indexed.
-pub fn index_view(product: Product, looks: Looks, view: Size) -> CombinationIndex {
-  proved require view < product.views.size and has_only_sold(product, looks.groups)
-  proved require every combination: Combination {
-    if is_sold(product, combination) { is_grouped(product, looks.groups, view, combination) }
-  }
-
+fn index_view(product: Product, looks: Looks, view: Size) -> CombinationIndex {
+  proved require view < product.views.size and are_looks_of(product, looks)
   claim is_index_of(product, view, result)
 
   var firsts = List<[Size]>()
