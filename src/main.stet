@@ -7,8 +7,10 @@ import printf
 import system
 import tasks
 import ./catalog { Entry }
-import ./gallery { Assignment, Gallery, are_galleries_of, are_rejections_of, assign }
-import ./images { has_no_empty_tag }
+import ./gallery {
+  Assignment, Gallery, are_galleries_of, are_rejections_of, assign, is_unambiguous,
+}
+import ./images { Image, has_no_empty_tag }
 import ./json_report
 import ./media
 import ./plan { Plan, is_plan_for, plan_shoot, products_to_plan }
@@ -124,12 +126,12 @@ fn warn_of_unsold(descriptions: [Description], samples: [Sample], products: [Pro
   }
 }
 
-fn run(options: Options) {
+fn read_services() -> (List<Product>, List<Image>) {
   (catalog_api, media_api) = (services.catalog_client(), services.media_client()) catch e {
     fail Failure { cause: :setting, message: "{e}" }
   }
 
-  (products, library) = tasks.all(
+  tasks.all(
     () => services.fetch_products(catalog_api) catch e {
       fail Failure { cause: :service, message: "can't read the catalog: {e.reason}" }
     },
@@ -137,29 +139,44 @@ fn run(options: Options) {
       fail Failure { cause: :service, message: "can't read the media library: {e.reason}" }
     },
   )
+}
 
-  if options.plan {
-    chosen = products_to_plan(products, options.products) catch e {
-      ids = e.ids.map(id => json.quote(id)).join(", ")
-      fail Failure { cause: :setting, message: "--product: the catalog doesn't have {ids}" }
-    }
-
-    samples = find_samples(options.samples, products) catch e {
-      fail Failure { cause: :setting, message: "--sample: {e.reason}" }
-    }
-
-    warn_of_unsold(options.samples, samples, products)
-    galleries = assign(chosen, library).galleries
-    planned = plan_shoot(galleries, samples, options.builds?.limit)
-    return print_plan(galleries, planned, options) catch e {
-      fail Failure { cause: :lost_output, message: "the plan is incomplete: {e}" }
-    }
-  }
+fn run_report(products: [Product], library: [Image], options: Options) {
+  proved require is_unambiguous(products)
 
   assignment = assign(products, library)
   shots = shooting_list(assignment.galleries)
   print_report(assignment, shots, options) catch e {
     fail Failure { cause: :lost_output, message: "the report is incomplete: {e}" }
+  }
+}
+
+fn run_plan(products: [Product], library: [Image], options: Options) {
+  proved require is_unambiguous(products)
+
+  chosen = products_to_plan(products, options.products) catch e {
+    ids = e.ids.map(id => json.quote(id)).join(", ")
+    fail Failure { cause: :setting, message: "--product: the catalog doesn't have {ids}" }
+  }
+
+  samples = find_samples(options.samples, products) catch e {
+    fail Failure { cause: :setting, message: "--sample: {e.reason}" }
+  }
+
+  warn_of_unsold(options.samples, samples, products)
+  galleries = assign(chosen, library).galleries
+  planned = plan_shoot(galleries, samples, options.builds?.limit)
+  print_plan(galleries, planned, options) catch e {
+    fail Failure { cause: :lost_output, message: "the plan is incomplete: {e}" }
+  }
+}
+
+fn run(options: Options) {
+  (products, library) = read_services()
+  if options.plan {
+    run_plan(products, library, options)
+  } else {
+    run_report(products, library, options)
   }
 }
 
