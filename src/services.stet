@@ -18,17 +18,15 @@ pub data Unreadable { reason: Text }
 
 fn client_for(url: Url, auth: web.Auth?) -> web.Client { web.Client { site: web.site(url), auth } }
 
-pub fn catalog_client() -> web.Client {
-  url = settings.url("CATALOG_URL") else fail error.other("CATALOG_URL isn't set")
-  if not settings.has("CATALOG_TOKEN") { return client_for(url, none) }
-  client_for(url, web.bearer_from_env("CATALOG_TOKEN", url))
+// The names are Literals, so that the build can check each token's host against package.stet.
+fn client_from_settings(url_name: Literal, token_name: Literal) -> web.Client {
+  url = settings.url(url_name) else fail error.other("{url_name} isn't set")
+  if not settings.has(token_name) { return client_for(url, none) }
+  client_for(url, web.bearer_from_env(token_name, url))
 }
 
-pub fn media_client() -> web.Client {
-  url = settings.url("MEDIA_URL") else fail error.other("MEDIA_URL isn't set")
-  if not settings.has("MEDIA_TOKEN") { return client_for(url, none) }
-  client_for(url, web.bearer_from_env("MEDIA_TOKEN", url))
-}
+pub fn catalog_client() -> web.Client { client_from_settings("CATALOG_URL", "CATALOG_TOKEN") }
+pub fn media_client() -> web.Client { client_from_settings("MEDIA_URL", "MEDIA_TOKEN") }
 
 // `next` is none if the page doesn't have it, and some(none) if it's null.
 data Page<T> { items: List<T>, next: Text?? }
