@@ -9,6 +9,11 @@ pub fn exclusion(choices: [(Size, Size)]) -> Exclusion {
   }
 }
 
+// An option whose values are "0", "1" and so on.
+pub fn numbered(name: Str, count: Size) -> Option {
+  Option { name, values: List.filled_by(count, at => "{at}") }
+}
+
 // Velvet isn't sold with steel legs, which leaves six combinations. No view shows the filling.
 pub fn sofa() -> Product {
   Product {

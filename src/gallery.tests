@@ -43,12 +43,3 @@ test "each image goes to its own product, or is rejected" {
     Rejection { image: library[3], flaw: :missing_tag("product") },
   ]
 }
-
-test "a whole library that lacks one tag isn't compared with each look in turn" {
-  var product = sofa()
-  product.options[0].values = List.filled_by(200, at => "fabric {at}")
-  product.options[1].values = List.filled_by(200, at => "legs {at}")
-  library = List.filled(40_000, picture("a", "front", [("fabric", "fabric 199")]))
-  rejections = assign([product], library).rejections
-  expect rejections.count(each => each.flaw is :missing_tag("legs")) == library.size
-}

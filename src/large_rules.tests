@@ -1,12 +1,15 @@
 // Products whose rules matter to the time that they take. Each is tried with each option in each
 // place, and has to finish within stet's limits on a test.
 import ./catalog { Entry, Rule, Selection }
-import ./product { Option }
+import ./fixtures { numbered }
 import ./sold_search { sold_combinations }
 
-fn numbers(count: Size) -> List<Text> { List.filled_by(count, at => "{at}") }
+// Selects one value for each of these options.
+fn choosing(choices: [(Text, Int)]) -> Selection {
+  Map.of(choices, ((name, value)) => (name, ["{value}"]))
+}
 
-fn only(option: Str, value: Str) -> Selection { Map.of_pairs([(option, [value])]) }
+fn only(option: Str, value: Int) -> Selection { choosing([(option, value)]) }
 
 fn if_then(given: Selection, needed: Selection) -> Rule {
   Map.of_pairs([("if", given), ("then", needed)])
@@ -15,7 +18,7 @@ fn if_then(given: Selection, needed: Selection) -> Rule {
 fn banning(selection: Selection) -> Rule { Map.of_pairs([("never", selection)]) }
 
 fn sold_count(sizes: [(Text, Size)], take rules: List<Rule>) -> Int {
-  listed = sizes.map(((name, count)) => Option { name, values: numbers(count) })
+  listed = sizes.map(((name, count)) => numbered(name, count))
   first = each(0..listed.size)
   var options = listed[first..] + listed[..first]
   if each(false, true) { options.reverse() }
@@ -26,49 +29,59 @@ fn sold_count(sizes: [(Text, Size)], take rules: List<Rule>) -> Int {
 
 const parts: List<Text> = ["body", "seat", "back", "arms", "pillows", "piping"]
 
-fn parts_and(option: Str, count: Size) -> List<(Text, Size)> {
-  parts.map(name => (name, Size(30))) + [(option, count)]
-}
+fn sized(names: [Text], count: Size) -> List<(Text, Size)> { names.map(name => (name, count)) }
 
 test "one option decides all of the others" {
-  rules =
-    numbers(30).map(value => if_then(only("scheme", value), Map.of(parts, name => (name, [value]))))
-  expect sold_count(parts_and("scheme", 30), rules) == 30
+  (covers, count) = each((parts[..], Size(30)), (parts[..4], Size(100)))
+  rules = List.filled_by(count, at => {
+    if_then(only("scheme", at), choosing(covers.map(name => (name, at))))
+  })
+
+  expect sold_count(sized(covers, count) + [("scheme", count)], rules) == count
 }
 
 test "all of the others have to agree about one option" {
-  rules = parts.flat_map(
-    name => numbers(30).map(value => if_then(only(name, value), only("scheme", value)))
-  )
-  expect sold_count(parts_and("scheme", 30), rules) == 30
+  rules = parts.flat_map(name => {
+    List.filled_by(30, at => if_then(only(name, at), only("scheme", at)))
+  })
+
+  expect sold_count(sized(parts, 30) + [("scheme", 30)], rules) == 30
 }
 
 test "four parts have to come from one collection" {
   covers = parts[..4]
   rules = List.filled_by(100, at => {
     fabrics: List<Text> = ["{2 * at}", "{2 * at + 1}"]
-    if_then(only("collection", "{at}"), Map.of(covers, name => (name, fabrics)))
+    if_then(only("collection", at), Map.of(covers, name => (name, fabrics)))
   })
 
-  expect sold_count(covers.map(name => (name, Size(200))) + [("collection", 100)], rules) == 1600
+  expect sold_count(sized(covers, 200) + [("collection", 100)], rules) == 1600
 }
 
 test "one option has no values, or none that's allowed" {
   count = each(0, 3)
-  rules = numbers(count).map(value => banning(only("legs", value)))
-  expect sold_count(parts_and("legs", count), rules) == 0
+  rules = List.filled_by(count, at => banning(only("legs", at)))
+  expect sold_count(sized(parts, 30) + [("legs", count)], rules) == 0
 }
 
-test "each of many fabrics has a rule of its own" {
-  rules = List.filled_by(10_000, at => if_then(only("fabric", "{at}"), only("legs", "{at % 4}")))
-  expect sold_count([("fabric", 10_000), ("legs", 4), ("size", 25)], rules) == 250_000
+test "sixty options are no trouble if the rules leave few combinations" {
+  extras: List<Text> = List.filled_by(60, at => "extra {at}")
+  expect sold_count(sized(extras, 2), extras.map(name => banning(only(name, 1)))) == 1
 }
 
 // A rule for each of `count` combinations.
 fn discontinued(count: Size, choices_at: fn(Int) -> List<(Text, Int)>) -> List<Rule> {
-  List.filled_by(count, at => {
-    banning(Map.of(choices_at(at), ((name, value)) => (name, ["{value}"])))
-  })
+  List.filled_by(count, at => banning(choosing(choices_at(at))))
+}
+
+test "each of many fabrics has a rule of its own, which needs or bans one kind of legs" {
+  if each(true, false) {
+    rules = List.filled_by(10_000, at => if_then(only("fabric", at), only("legs", at % 4)))
+    expect sold_count([("fabric", 10_000), ("legs", 4), ("size", 25)], rules) == 250_000
+  } else {
+    rules = discontinued(20_000, at => [("fabric", at), ("legs", at % 10)])
+    expect sold_count([("fabric", 20_000), ("legs", 10), ("size", 2)], rules) == 360_000
+  }
 }
 
 test "thousands of combinations are discontinued one by one" {
@@ -76,11 +89,11 @@ test "thousands of combinations are discontinued one by one" {
     List.filled_by(parts.size, place => (parts[place], 5 * at / 8.pow(place) % 8))
   })
 
-  expect sold_count(parts.map(name => (name, Size(8))), rules) == 8.pow(6) - 50_000
+  expect sold_count(sized(parts, 8), rules) == 8.pow(6) - 50_000
 }
 
 test "two large options have to match, with or without other rules that name them all" {
-  matching = numbers(600).map(cloth => if_then(only("fabric", cloth), only("piping", cloth)))
+  matching = List.filled_by(600, cloth => if_then(only("fabric", cloth), only("piping", cloth)))
   dropped = each(0, 600)
   rules = discontinued(dropped, at => {
     [("fabric", at), ("piping", at), ("layout", at % 20), ("legs", at / 20 % 15)]

@@ -3,15 +3,11 @@
 import random
 import ./gallery { assign }
 import ./images { Image }
-import ./product { Exclusion, Option, Product, View }
-import ./fixtures { exclusion, picture, sofa }
+import ./product { Exclusion, Product, View }
+import ./fixtures { exclusion, numbered, picture, sofa }
 
 const cloths = 70
 const extras = 13
-
-fn numbered(name: Str, count: Size) -> Option {
-  Option { name, values: List.filled_by(count, at => "{at}") }
-}
 
 // The piping matches the fabric, and the first two extras don't go together.
 fn sofa_with_extras() -> Product {
@@ -69,4 +65,13 @@ test "thousands of pictures may each lack different tags, whether they're sold o
   unsold = assign([product], library).rejections.filter(each => each.flaw is :unsold_combination)
   expect unsold.map(each => each.image.id) == library.filter(breaks_a_rule).map(image => image.id)
   expect not unsold.is_empty()
+}
+
+test "a whole library that lacks one tag isn't compared with each look in turn" {
+  var product = sofa()
+  product.options[0] = numbered("fabric", 200)
+  product.options[1] = numbered("legs", 200)
+  library = List.filled(40_000, picture("a", "front", [("fabric", "199")]))
+  rejections = assign([product], library).rejections
+  expect rejections.count(each => each.flaw is :missing_tag("legs")) == library.size
 }
