@@ -7,9 +7,7 @@ import printf
 import system
 import tasks
 import ./catalog { Entry }
-import ./gallery {
-  Assignment, Gallery, are_galleries_of, are_rejections_of, assign, is_unambiguous,
-}
+import ./gallery { Assignment, Gallery, are_galleries_of, are_rejections_of, assign }
 import ./images { Image, has_no_empty_tag }
 import ./json_report
 import ./media
@@ -141,9 +139,9 @@ fn read_services() -> (List<Product>, List<Image>) {
   )
 }
 
-fn run_report(products: [Product], library: [Image], options: Options) {
-  proved require is_unambiguous(products)
-
+// The services are read here and not by the caller, so that the library is freed before printing.
+fn run_report(options: Options) {
+  (products, library) = read_services()
   assignment = assign(products, library)
   shots = shooting_list(assignment.galleries)
   print_report(assignment, shots, options) catch e {
@@ -151,9 +149,8 @@ fn run_report(products: [Product], library: [Image], options: Options) {
   }
 }
 
-fn run_plan(products: [Product], library: [Image], options: Options) {
-  proved require is_unambiguous(products)
-
+fn run_plan(options: Options) {
+  (products, library) = read_services()
   chosen = products_to_plan(products, options.products) catch e {
     ids = e.ids.map(id => json.quote(id)).join(", ")
     fail Failure { cause: :setting, message: "--product: the catalog doesn't have {ids}" }
@@ -172,12 +169,7 @@ fn run_plan(products: [Product], library: [Image], options: Options) {
 }
 
 fn run(options: Options) {
-  (products, library) = read_services()
-  if options.plan {
-    run_plan(products, library, options)
-  } else {
-    run_report(products, library, options)
-  }
+  if options.plan { run_plan(options) } else { run_report(options) }
 }
 
 pub fn main() -> u8 {
