@@ -16,26 +16,44 @@ None.
 10. Every picture in a gallery has an address, and only such a picture fills a gap.
 
 ## Other rules
-- Names and revisions are compared exactly, including case. Revisions have no order, so a newer one is rejected like an older one.
+### Images
+- Revisions are compared exactly and have no order, so a newer one is rejected like an older one.
+- The catalog says what each view shows, and a picture is of one view. So a close-up that happens to catch a leg is still taken to hide the legs.
 - A hidden option needs no tag, and its value is ignored, even if it's no longer sold.
-- An image that's tagged with an option its product doesn't have is left out, since that option may be visible.
+- An option that the product doesn't have may be visible, so a tag for one keeps an image out, unless it's null or empty.
+- A null `tags` or `options` counts as absent. Any text but the empty one is a name or an address, even a space. Images that share an address are each judged by their own tags.
 - An image would mislead if it shows an unlisted product, another revision, or a visible value or combination that isn't sold. That's so even if it also lacks a tag, as long as those that it has are enough to tell. Any other with a missing tag, or an unknown view or option, or no address, is listed apart, to be corrected.
 - One flaw is reported for an image: the first that would mislead, or else the first of all, looking at the product, the revision, the view, each visible option in the view's order, any unknown option, whether the combination is sold, and last its address.
-- Every image that fits is in the gallery. They're in the catalog's order of views and combinations, and then in the library's order.
-- The catalog says what each view shows, and a picture is of one view. So a close-up that happens to catch a leg is still taken to hide the legs.
+
+### The report
+- A gallery's images are in the catalog's order of views and combinations, and then in the library's order.
+- An image with no address is listed as "has no url", and in the JSON its `url` is the empty text.
 - All products share one shooting list, which is never cut off. Ties keep the catalog's order, and a shot's hidden options are those of the first sold combination that it stands for.
 - A product with nothing on sale is reported with no combinations, and needs no pictures.
+- In the text of a report or a plan, counts have commas, and the numbers of shots and builds don't.
+
+### The plan
+- Optional views play no part, so every sold combination of a product with no required view is complete already.
+- A tie between builds goes to the earlier product in the catalog, and then to the earlier combination. A piece lists its pictures with the most gaps first, and ties in the catalog's order of views.
+- A sample that takes no picture isn't listed or counted. Whenever `--sample` is given, the first line counts the samples, even if none is listed. The totals, what's left and what's complete after the plan all allow for their pictures.
+- With `--product`, both services are still read and checked in full. Another product's sample is checked too, but takes nothing.
+- In the JSON, a build or a sample has `product`, `revision`, `options`, `gaps` and `pictures`, and a picture has `view`, `shows` and `gaps`. `left` has `pictures` and `gaps`, and `complete` has `now`, `after` and `of`.
+
+### The command line
+- A budget is written in digits alone, and may be 0 or of any size. If `--builds` is given twice, the last one counts.
+- A sample's id ends at its first colon, commas part its options, which may come in any order, and a name ends at its first `=`. For a product with no options, nothing follows the colon. An empty id, name or value is looked up like any other.
+- A sample is malformed if it has no colon, repeats an option, or has a part with no `=`, as after a last comma.
+- A bad budget, a malformed sample, or `--builds`, `--product` or `--sample` without `--plan`, gives exit code 2 before any service is called.
+- A service's failure comes before an unknown `--product`, and that comes before a sample that doesn't fit the catalog. Those two give exit code 2.
+- The error for `--product` names every unknown id. That for `--sample` is about the first that doesn't fit, and names one fault: its product, or else its first unknown option, or else the first option in the catalog's order that's left out or has an unknown value.
+- A pipe that's closed early, as by `head`, ends the run with exit code 141.
+
+### The services
 - The whole run fails if an id or a name is repeated, if a rule or a view names something that its product lacks, or if a rule has an unknown part, or one that names no option. A repeated id ends it at that page. A tag that's given twice counts as a repeated name, even if one of the two is null or empty. Other unknown JSON fields are ignored.
 - So that every shot can be tagged, the run also fails if a product's id, its revision, a view's name or an option's value is empty. The error names the product. An option's own name may be empty.
-- The error for a malformed product gives its id too, as for an image.
+- A url or a tag of another type, such as a number or a list, fails the run. The error for a malformed image or product gives its id, if it has one.
 - A rule may list no values for an option, and then no combination fits that part.
-- A page may be up to 16 MiB, before and after it's decompressed. It's tried up to four times, for 30 s each, after a lost call, damaged gzip or a 429, 500, 502, 503 or 504, however many other pages needed that. Redirects aren't followed.
+- If 1,000 pages in a row from one service have no items and each names a next page, the run fails, and that service is asked for no more. Pages that have items are unlimited.
+- A page may be up to 16 MiB, before and after it's decompressed. It's tried up to four times, for 30 s each, after a lost call, damaged gzip or a status in rule 8, however many other pages needed that. Redirects aren't followed.
 - A page isn't tried again if Retry-After asks for more than about two minutes in all. Nor is one that's cut off by a server that gives no length, since it looks malformed. Either fails the run.
 - A token is only sent over https, or to this machine.
-- A plan's counts have commas, as the report's do, even in its last line. The builds are numbered without them, as the shots are.
-- Every sold combination of a product with no required view is complete already.
-- An unknown `--product` is only found once both services have been read, so a service's failure comes first. The error names every unknown id.
-- A budget is written in digits alone, and may be of any size. If `--builds` is given twice, the last one counts.
-- A sample that isn't sold takes no picture, by rule 2. The plan is made without it, and a line on standard error says so.
-- A sample is malformed if it has no colon, or a part with no `=`, as after a last comma. An empty id, name or value is looked up like any other.
-- A service's failure comes before a sample that doesn't fit the catalog, and so does an unknown `--product`. The error is for the first such sample, and names one fault: its product, or else its first unknown option, or else the first option in the catalog's order that's left out or has an unknown value.
