@@ -1,6 +1,6 @@
+import ./fixtures { close_up, exclusion, front, sofa }
 import ./gallery { assign }
 import ./product { Product }
-import ./fixtures { close_up, exclusion, front, sofa }
 
 // The combination, and the view and the gaps of each picture.
 fn summary(chosen: Piece) -> (Combination, List<(Size, Int)>) {

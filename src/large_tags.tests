@@ -1,10 +1,10 @@
 // Libraries whose missing tags matter to the time that they take. Each has to finish within stet's
 // limits on a test.
 import random
+import ./fixtures { exclusion, numbered, picture, sofa }
 import ./gallery { assign }
 import ./images { Image }
 import ./product { Exclusion, Product, View }
-import ./fixtures { exclusion, numbered, picture, sofa }
 
 const cloths = 70
 const extras = 13

@@ -1,5 +1,5 @@
-import ./product { View }
 import ./fixtures { exclusion, sofa }
+import ./product { View }
 
 fn counts_in(product: Product, view: Size) -> List<(List<Size>, Int)> {
   looks_of(product).groups.filter_map((look, group) => {

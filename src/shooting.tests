@@ -1,5 +1,5 @@
-import ./gallery { assign }
 import ./fixtures { close_up, front, sofa }
+import ./gallery { assign }
 
 fn summary(shot: Shot) -> (Size, List<Size>, Int) {
   (shot.look.view, shot.look.values, shot.gaps_filled)
